@@ -1,0 +1,3 @@
+# forty
+
+Floating point in 40 bits, built from integer operations alone. SPEC.md says what it's for.

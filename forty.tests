@@ -1,0 +1,38 @@
+fn printed(bits: Bits) -> Text { "{from_bits(bits)}" }
+
+test printed {
+  0x00_0000_0000 => "0x0p+0"
+  0x80_0000_0000 => "-0x0p+0"
+  0x3f_c000_0000 => "0x1p+0"
+  0x40_2000_0000 => "0x1.8p+1"
+  0xbf_8000_0001 => "-0x1.00000004p-1"
+  0x00_2000_0000 => "0x0.8p-254"
+  0xff_c000_0000 => "-inf"
+  0x7f_c000_0001 => "nan"
+  0xff_ffff_ffff => "nan"
+}
+
+test "the constants are what their comments say" {
+  expect "{zero} {one} {infinity} {nan}" == "0x0p+0 0x1p+0 inf nan"
+  expect "{largest}" == "0x1.fffffffcp+255"
+  expect "{smallest_normal}" == "0x1p-254"
+  expect "{smallest}" == "0x0.00000004p-254"
+}
+
+test "every pattern is just one of finite, infinite and NaN" (bits: Bits) {
+  x = from_bits(bits)
+  expect x.bits == bits
+  expect Int(x.is_finite()) + Int(x.is_infinite()) + Int(x.is_nan()) == 1
+}
+
+test "subnormals lie between zero and the smallest normal number" {
+  expect smallest.is_subnormal() and from_bits(0x80_3fff_ffff).is_subnormal()
+  expect not zero.is_subnormal() and not smallest_normal.is_subnormal()
+  expect zero.neg().is_zero() and not smallest.is_zero()
+}
+
+test "neg and abs change only the sign" (x: Float40) {
+  expect x.neg().is_sign_negative() != x.is_sign_negative()
+  expect x.neg().neg() == x
+  expect x.abs() == if x.is_sign_negative() { x.neg() } else { x }
+}

@@ -9,6 +9,8 @@
 
 pub module
 
+part src/comparison
+
 const fraction_width = 30
 const bias = 255
 const sign_bit: u64 = 1 << 39

@@ -9,7 +9,7 @@
 
 pub module
 
-part src/comparison
+part src/comparison, src/rounding, src/integers
 
 const fraction_width = 30
 const bias = 255
@@ -19,6 +19,9 @@ const infinity_bits: u64 = 0x1ff << fraction_width
 
 // The encoding of a Float40. Every pattern of 40 bits is one.
 pub type Bits = u64 where it < 1 << 40
+
+// A sign bit, in its place in the encoding.
+type Sign = u64 where it == 0 or it == sign_bit
 
 // Other packages can't use == on these, since it would compare encodings and not values.
 pub type Float40 { pub readonly bits: Bits }

@@ -27,3 +27,35 @@ pub fn compare(a: Int, b: Int) -> Int? {
   if is_nan(a) or is_nan(b) { return none }
   signed_units(a).compare(signed_units(b)).sign()
 }
+
+// Rounds an exact answer, by searching all the encodings for the two that it lies between.
+// `compare_to(n)` gives the sign of the answer's absolute value minus n * 2^-285. That's half the
+// smallest subnormal, so that the midpoint of two numbers is a whole n too.
+fn nearest(negative: Bool, compare_to: fn(Nat) -> Int) -> Int {
+  var below = 0, above = infinity
+  while above - below > 1 {
+    middle = (below + above) / 2
+    if compare_to(units(middle).shl(1)) >= 0 { below = middle } else { above = middle }
+  }
+
+  side = compare_to(units(below).add(units(above)))
+  is_below = side < 0 or (side == 0 and below % 2 == 0)
+  signed(negative, if is_below { below } else { above })
+}
+
+fn signed(negative: Bool, magnitude: Int) -> Int {
+  if negative { sign_weight + magnitude } else { magnitude }
+}
+
+pub fn from_int(n: Int) -> Int {
+  halves = Integer.from_int(n).magnitude.shl(285)
+  nearest(n < 0, candidate => halves.compare(candidate))
+}
+
+pub fn to_int(x: Int, rounding: Round) -> Int? {
+  if x % sign_weight >= infinity { return none }
+  whole = signed_units(x).div_rounded(Integer.from_int(1).shl(284), rounding)
+    else panic("2^284 isn't zero")
+
+  whole.to_int()
+}

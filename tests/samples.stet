@@ -49,3 +49,10 @@ fn fraction(edit rng: Rng) -> Int {
     else => noise
   }
 }
+
+// An integer of any length, which is often a tie or next to one.
+pub fn integer(edit rng: Rng) -> Int {
+  top = (1 << 31) + rng.below(1 << 31)
+  widened = (top << rng.between(0, 31)) >> (rng.below(2) * rng.between(0, 32))
+  (widened + rng.between(-1, 1)) * (2 * rng.below(2) - 1)
+}

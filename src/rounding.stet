@@ -1,0 +1,57 @@
+// Taking a number apart, and rounding an answer back into one. Each operation works out its answer
+// in one 64-bit word, and calls `round` just once.
+
+part of forty
+
+// The smallest subnormal is 2 to this power.
+const least_exponent = 1 - bias - fraction_width
+
+// The value significand * 2^exponent.
+data Scaled { significand: u64, exponent: Int }
+
+// A finite number's absolute value. The significand is below 2^31.
+inline fn Float40.unpack(self) -> Scaled {
+  binade = max(@magnitude() >> fraction_width, 1) - 1
+  Scaled {
+    significand: @magnitude() - (binade << fraction_width),
+    exponent: Int(binade) + least_exponent,
+  }
+}
+
+// Shifts right, and sets the lowest bit if any of the bits that fell off were set. That sticky bit
+// keeps a value that's just above a tie, or just above zero, from being taken for one.
+inline fn shift_sticky(word: u64, distance: Int) -> u64 {
+  require distance >= 0
+
+  count = min(distance, 63)  // This already leaves just 0 or 1, as any longer shift would.
+  shifted = word >> count
+  shifted | u64(shifted <<% count != word)
+}
+
+// Rounds significand * 2^exponent to the nearest number, with ties to even, and gives it the sign.
+// If the significand ends in a sticky bit, it needs at least 33 bits, so that bit is below the
+// guard bit.
+inline fn round(sign: Sign, significand: u64, exponent: Int) -> Float40 {
+  require significand != 0
+
+  // Line the word up as 31 bits to keep, a guard bit, a round bit and 31 bits that are sticky.
+  zeros = significand.leading_zeros()
+  var word = significand <<% zeros
+  var binade = exponent - zeros + 33 - least_exponent
+  if binade < 0 {
+    // A subnormal keeps fewer bits.
+    word = shift_sticky(word, -binade)
+    binade = 0
+  }
+
+  kept = word >> 33
+  guard_bit = (word >> 32) & 1
+  round_bit = (word >> 31) & 1
+  sticky_bit = u64(word & 0x7fff_ffff != 0)
+  increment = guard_bit & (round_bit | sticky_bit | (kept & 1))
+
+  // The hidden bit adds the last 1 to the exponent field. A carry out of the fraction adds another,
+  // which takes a subnormal up to a normal number, or the largest number up to infinity.
+  magnitude = (u64(binade) << fraction_width) + kept + increment
+  Float40 { bits: sign | min(magnitude, infinity_bits) }
+}

@@ -9,7 +9,7 @@
 
 pub module
 
-part src/comparison, src/rounding, src/integers
+part src/comparison, src/rounding, src/integers, src/arithmetic
 
 const fraction_width = 30
 const bias = 255
@@ -55,6 +55,8 @@ pub fn Float40.is_sign_negative(self) -> Bool { @bits >= sign_bit }
 
 pub fn Float40.neg(self) -> Float40 { Float40 { bits: @bits ^ sign_bit } }
 pub fn Float40.abs(self) -> Float40 { Float40 { bits: @magnitude() } }
+
+fn Float40.sign(self) -> Sign { @bits & sign_bit }
 
 // The bits without the sign. These are in the same order as the numbers' absolute values.
 fn Float40.magnitude(self) -> u64 { @bits & (sign_bit - 1) }

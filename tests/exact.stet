@@ -7,8 +7,10 @@ import big { Integer, Nat }
 const sign_weight = 1 << 39
 const exponent_weight = 1 << 30
 const infinity = 511 * exponent_weight
+const nan = infinity + exponent_weight / 2
 
 pub fn is_nan(x: Int) -> Bool { x % sign_weight > infinity }
+fn is_infinite(x: Int) -> Bool { x % sign_weight == infinity }
 fn is_negative(x: Int) -> Bool { x >= sign_weight }
 
 // A number's absolute value, as a count of the smallest subnormal, 2^-284. Infinity comes out as
@@ -59,3 +61,17 @@ pub fn to_int(x: Int, rounding: Round) -> Int? {
 
   whole.to_int()
 }
+
+pub fn add(a: Int, b: Int) -> Int {
+  if is_nan(a) or is_nan(b) { return nan }
+  if is_infinite(a) and is_infinite(b) and a != b { return nan }
+  if is_infinite(a) { return a }
+  if is_infinite(b) { return b }
+
+  sum = signed_units(a).add(signed_units(b))
+  if sum.is_zero() { return signed(is_negative(a) and is_negative(b), 0) }
+  halves = sum.magnitude.shl(1)
+  nearest(sum.negative, candidate => halves.compare(candidate))
+}
+
+pub fn sub(a: Int, b: Int) -> Int { add(a, signed(not is_negative(b), b % sign_weight)) }

@@ -56,3 +56,21 @@ pub fn integer(edit rng: Rng) -> Int {
   widened = (top << rng.between(0, 31)) >> (rng.below(2) * rng.between(0, 32))
   (widened + rng.between(-1, 1)) * (2 * rng.below(2) - 1)
 }
+
+// A number of either sign that's close enough to x for their sum to be hard to round. It's either
+// a few steps from x, or has its bits somewhere around x's.
+pub fn near(edit rng: Rng, x: Int) -> Int {
+  magnitude = x % sign_weight
+  if rng.below(3) == 0 {
+    steps = rng.between(-2, 2) * (1 + rng.below(1 << (rng.below(2) * rng.below(31))))
+    return rng.below(2) * sign_weight + (magnitude + steps).clamp(0, sign_weight - 1)
+  }
+
+  reach = match rng.below(3) {
+    0 => 2
+    1 => 35
+    else => 70
+  }
+
+  with_exponent(edit rng, (magnitude / exponent_weight + rng.between(-reach, reach)).clamp(0, 511))
+}

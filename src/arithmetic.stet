@@ -28,6 +28,50 @@ fn add_special(a: Float40, b: Float40) -> Float40 {
   if a.is_infinite() { a } else { b }
 }
 
+pub fn Float40.mul(self, other: Float40) -> Float40 {
+  sign = @sign() ^ other.sign()
+  if not (@is_ordinary() & other.is_ordinary()) { return mul_special(sign, self, other) }
+
+  product = exact_product(self, other)
+  round(sign, product.significand, product.exponent)
+}
+
+// The product, when at least one factor is zero, infinite or a NaN.
+fn mul_special(sign: Sign, a: Float40, b: Float40) -> Float40 {
+  if a.is_finite() and b.is_finite() { return Float40 { bits: sign } }
+  if a.is_nan() or b.is_nan() or a.is_zero() or b.is_zero() { return nan }
+  Float40 { bits: sign | infinity_bits }
+}
+
+// The absolute value of a * b, which takes at most 62 bits.
+inline fn exact_product(a: Float40, b: Float40) -> Scaled {
+  x = a.unpack()
+  y = b.unpack()
+  Scaled { significand: x.significand * y.significand, exponent: x.exponent + y.exponent }
+}
+
+pub fn Float40.div(self, divisor: Float40) -> Float40 {
+  sign = @sign() ^ divisor.sign()
+  if not (@is_ordinary() & divisor.is_ordinary()) { return div_special(sign, self, divisor) }
+
+  // The quotient has 33 or 34 bits, so it includes the guard and round bits. The remainder gives
+  // the sticky bit.
+  top = @unpack().widened_to(64)
+  bottom = divisor.unpack().widened_to(31)
+  quotient = top.significand / bottom.significand
+  is_inexact = top.significand % bottom.significand != 0
+  round(sign, (quotient << 1) | u64(is_inexact), top.exponent - bottom.exponent - 1)
+}
+
+// The quotient, when at least one operand is zero, infinite or a NaN.
+fn div_special(sign: Sign, a: Float40, b: Float40) -> Float40 {
+  if a.is_nan() or b.is_nan() or a.magnitude() == b.magnitude() { return nan }
+  Float40 { bits: if a.is_zero() or b.is_infinite() { sign } else { sign | infinity_bits } }
+}
+
+// Whether a number is finite and isn't zero. Zero wraps around, so this takes one comparison.
+fn Float40.is_ordinary(self) -> Bool { @magnitude() -% 1 < infinity_bits - 1 }
+
 // All ones if the condition holds, and otherwise all zeros.
 inline fn mask(condition: Bool) -> u64 { u64(0) -% u64(condition) }
 

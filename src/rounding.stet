@@ -18,6 +18,12 @@ inline fn Float40.unpack(self) -> Scaled {
   }
 }
 
+// The same value, with a significand of exactly this many bits.
+inline fn Scaled.widened_to(self, width: Int) -> Scaled {
+  shift = width - 64 + @significand.leading_zeros()
+  Scaled { significand: @significand << shift, exponent: @exponent - shift }
+}
+
 // Shifts right, and sets the lowest bit if any of the bits that fell off were set. That sticky bit
 // keeps a value that's just above a tie, or just above zero, from being taken for one.
 inline fn shift_sticky(word: u64, distance: Int) -> u64 {

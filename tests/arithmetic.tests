@@ -25,6 +25,44 @@ test sum {
   0x7f_c000_0000, 0xff_c000_0000 => "nan"
 }
 
+fn product(a: Int, b: Int) -> Text { answer(Trial { operation: :mul, a, b }) }
+
+test product {
+  0x40_2000_0000, 0xc0_2000_0000 => "-0x1.2p+3"          // 3 * -3
+  0x3f_c000_0001, 0x3f_e000_0000 => "0x1.80000008p+0"    // This tie goes up to even.
+  0x3f_c000_0003, 0x3f_e000_0000 => "0x1.8000001p+0"     // This one goes down.
+  0x00_0000_0003, 0x3f_8000_0000 => "0x0.00000008p-254"  // A subnormal can be a tie too.
+  0x80_0000_0001, 0x3f_8000_0000 => "-0x0p+0"
+  0x00_0000_0001, 0x3f_8000_0001 => "0x0.00000004p-254"
+  0x00_3fff_ffff, 0x3f_c000_0001 => "0x1p-254"  // A subnormal rounds up to a normal number.
+  0x7f_8000_0000, 0x40_0000_0000 => "inf"
+  0x7f_c000_0000, 0x00_0000_0000 => "nan"
+}
+
+fn quotient(a: Int, b: Int) -> Text { answer(Trial { operation: :div, a, b }) }
+
+test quotient {
+  0x3f_c000_0000, 0x40_2000_0000 => "0x1.55555554p-2"  // 1 / 3
+  0x3f_c000_0000, 0x3f_bfff_ffff => "0x1.00000004p+0"  // Only the remainder breaks this tie.
+  0x00_0000_0003, 0x00_0000_0001 => "0x1.8p+1"
+  0x3f_c000_0000, 0x00_0000_0001 => "inf"
+  0x3f_c000_0000, 0x80_0000_0000 => "-inf"
+  0x3f_c000_0000, 0xff_c000_0000 => "-0x0p+0"
+  0x00_0000_0000, 0x00_0000_0000 => "nan"
+  0x7f_c000_0000, 0x7f_c000_0000 => "nan"
+}
+
+test "halving 1 fades through each subnormal before it reaches zero" {
+  var x = forty.one, halvings = 0, subnormals = 0
+  while not x.is_zero() {
+    x = x.div(forty.from_int(2))
+    halvings += 1
+    subnormals += Int(x.is_subnormal())
+  }
+
+  expect halvings == 285 and subnormals == 30
+}
+
 test "every pair of edge cases matches the exact model" {
   operation = each(Operation.all)
   for a in samples.edges {

@@ -11,6 +11,7 @@ const nan = infinity + exponent_weight / 2
 
 pub fn is_nan(x: Int) -> Bool { x % sign_weight > infinity }
 fn is_infinite(x: Int) -> Bool { x % sign_weight == infinity }
+fn is_zero(x: Int) -> Bool { x % sign_weight == 0 }
 fn is_negative(x: Int) -> Bool { x >= sign_weight }
 
 // A number's absolute value, as a count of the smallest subnormal, 2^-284. Infinity comes out as
@@ -75,3 +76,27 @@ pub fn add(a: Int, b: Int) -> Int {
 }
 
 pub fn sub(a: Int, b: Int) -> Int { add(a, signed(not is_negative(b), b % sign_weight)) }
+
+pub fn mul(a: Int, b: Int) -> Int {
+  negative = is_negative(a) != is_negative(b)
+  if is_nan(a) or is_nan(b) { return nan }
+  if is_infinite(a) or is_infinite(b) {
+    return if is_zero(a) or is_zero(b) { nan } else { signed(negative, infinity) }
+  }
+
+  product = units(a).mul(units(b))  // This counts 2^-568s.
+  nearest(negative, candidate => product.compare(candidate.shl(283)))
+}
+
+pub fn div(a: Int, b: Int) -> Int {
+  negative = is_negative(a) != is_negative(b)
+  if is_nan(a) or is_nan(b) { return nan }
+  if (is_infinite(a) and is_infinite(b)) or (is_zero(a) and is_zero(b)) { return nan }
+  if is_infinite(a) or is_zero(b) { return signed(negative, infinity) }
+  if is_infinite(b) { return signed(negative, 0) }
+
+  // a / b compares with a candidate as a does with the candidate times b.
+  dividend = units(a).shl(285)
+  divisor = units(b)
+  nearest(negative, candidate => dividend.compare(candidate.mul(divisor)))
+}

@@ -33,8 +33,12 @@ pub fn number(edit rng: Rng) -> Int {
   with_exponent(edit rng, exponent)
 }
 
-fn with_exponent(edit rng: Rng, exponent: Int) -> Int {
-  rng.below(2) * sign_weight + exponent * exponent_weight + fraction(edit rng)
+// The exponent field, from 0 to 511.
+pub fn exponent_of(x: Int) -> Int { x % sign_weight / exponent_weight }
+
+// A number whose exponent field is this one, or the nearest that there is.
+pub fn with_exponent(edit rng: Rng, exponent: Int) -> Int {
+  rng.below(2) * sign_weight + exponent.clamp(0, 511) * exponent_weight + fraction(edit rng)
 }
 
 fn fraction(edit rng: Rng) -> Int {
@@ -72,5 +76,5 @@ pub fn near(edit rng: Rng, x: Int) -> Int {
     else => 70
   }
 
-  with_exponent(edit rng, (magnitude / exponent_weight + rng.between(-reach, reach)).clamp(0, 511))
+  with_exponent(edit rng, exponent_of(x) + rng.between(-reach, reach))
 }

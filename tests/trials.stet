@@ -3,9 +3,9 @@
 import forty
 import random { Rng }
 import ./exact
-import ./samples
+import ./samples { exponent_of }
 
-pub type Operation = add | sub
+pub type Operation = add | sub | mul | div
 
 pub data Trial { operation: Operation, a: Int, b: Int }
 
@@ -15,6 +15,8 @@ pub fn Trial.actual(self) -> Int {
   answer = match @operation {
     :add => a.add(b)
     :sub => a.sub(b)
+    :mul => a.mul(b)
+    :div => a.div(b)
   }
 
   Int(answer.bits)
@@ -24,6 +26,8 @@ pub fn Trial.expected(self) -> Int {
   match @operation {
     :add => exact.add(@a, @b)
     :sub => exact.sub(@a, @b)
+    :mul => exact.mul(@a, @b)
+    :div => exact.div(@a, @b)
   }
 }
 
@@ -38,7 +42,20 @@ pub fn Trial.mismatch(self) -> Text? {
 pub fn draw(edit rng: Rng, operation: Operation) -> Trial {
   a = samples.number(edit rng)
   if rng.below(4) == 0 { return Trial { operation, a, b: samples.number(edit rng) } }
-  match operation {
-    :add | :sub => Trial { operation, a, b: samples.near(edit rng, a) }
+  b = match operation {
+    :add | :sub => samples.near(edit rng, a)
+    :mul => samples.with_exponent(edit rng, 255 + exponent_to_aim_at(edit rng) - exponent_of(a))
+    :div => samples.with_exponent(edit rng, 255 + exponent_of(a) - exponent_to_aim_at(edit rng))
+  }
+
+  Trial { operation, a, b }
+}
+
+// An exponent field for an answer, which is often among the subnormals or about to overflow.
+fn exponent_to_aim_at(edit rng: Rng) -> Int {
+  match rng.below(4) {
+    0 => rng.between(-33, 2)
+    1 => rng.between(509, 512)
+    else => rng.between(1, 510)
   }
 }

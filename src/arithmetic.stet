@@ -69,6 +69,37 @@ fn div_special(sign: Sign, a: Float40, b: Float40) -> Float40 {
   Float40 { bits: if a.is_zero() or b.is_infinite() { sign } else { sign | infinity_bits } }
 }
 
+// self * factor + addend, rounded once.
+pub fn Float40.mul_add(self, factor: Float40, addend: Float40) -> Float40 {
+  if not (@is_ordinary() & factor.is_ordinary() & addend.is_ordinary()) {
+    return mul_add_special(self, factor, addend)
+  }
+
+  // Both terms get 63 bits, which leaves room for a carry, and the last of those is always 0. So a
+  // shift by one place loses nothing, and terms that nearly cancel are subtracted exactly. After a
+  // longer shift at most one leading bit cancels, and the sticky bit stays far below the guard bit.
+  product = exact_product(self, factor).widened_to(63)
+  term = addend.unpack().widened_to(63)
+  exponent = max(product.exponent, term.exponent)
+  left = shift_sticky(product.significand, exponent - product.exponent)
+  right = shift_sticky(term.significand, exponent - term.exponent)
+
+  opposed = @sign() ^ factor.sign() ^ addend.sign()
+  total = add_or_subtract(max(left, right), min(left, right), opposed != 0)
+  if total == 0 { return zero }
+  round(addend.sign() ^ (opposed & mask(left > right)), total, exponent)
+}
+
+// The same, when at least one operand is zero, infinite or a NaN.
+fn mul_add_special(a: Float40, b: Float40, addend: Float40) -> Float40 {
+  // Here the product is exact, so the addition is the only rounding.
+  if not (a.is_ordinary() and b.is_ordinary()) { return a.mul(b).add(addend) }
+
+  // Here it may not be. An addition would lose the sign of a product that rounds to zero, and make
+  // a NaN from one that overflows.
+  if addend.is_zero() { a.mul(b) } else if addend.is_nan() { nan } else { addend }
+}
+
 // Whether a number is finite and isn't zero. Zero wraps around, so this takes one comparison.
 fn Float40.is_ordinary(self) -> Bool { @magnitude() -% 1 < infinity_bits - 1 }
 

@@ -52,6 +52,30 @@ test quotient {
   0x7f_c000_0000, 0x7f_c000_0000 => "nan"
 }
 
+fn fused(a: Int, b: Int, c: Int) -> Text { answer(Trial { operation: :mul_add, a, b, c }) }
+
+test fused {
+  0x40_0000_0000, 0x40_2000_0000, 0x3f_c000_0000 => "0x1.cp+2"  // 2 * 3 + 1
+  0x3f_c000_0001, 0x3f_c000_0001, 0xbf_c000_0002 => "0x1p-60"  // Only the last bit is left.
+  0x3f_bfff_ffff, 0x3f_bfff_ffff, 0xbf_c000_0000 => "-0x1p-30"  // A 62-bit product is shifted once.
+  0x3f_c000_0001, 0x3f_e000_0000, 0x80_0000_0001 => "0x1.80000004p+0"  // The addend breaks a tie.
+  0x3f_c000_0003, 0x3f_e000_0000, 0x00_0000_0001 => "0x1.80000014p+0"
+  0x40_0000_0000, 0x40_2000_0000, 0xc0_6000_0000 => "0x0p+0"
+  0x7f_8000_0000, 0x40_0000_0000, 0xff_bfff_ffff => "0x1p+225"  // The product alone would overflow.
+  0x7f_8000_0000, 0x40_0000_0000, 0xff_c000_0000 => "-inf"
+  0x80_0000_0001, 0x00_0000_0001, 0x00_0000_0000 => "-0x0p+0"
+  0x7f_c000_0000, 0x00_0000_0000, 0x3f_c000_0000 => "nan"
+}
+
+test "canceling a rounded product leaves its rounding error" (seed: Int) {
+  var rng = random.new(seed)
+  a = rng.between(1, 1 << 31)
+  b = rng.between(1, 1 << 31)
+  rounded = forty.from_int(a).mul(forty.from_int(b))
+  error = forty.from_int(a).mul_add(forty.from_int(b), rounded.neg())
+  expect rounded.to_int() is some(whole) and error.to_int() == a * b - whole
+}
+
 test "halving 1 fades through each subnormal before it reaches zero" {
   var x = forty.one, halvings = 0, subnormals = 0
   while not x.is_zero() {
@@ -67,6 +91,15 @@ test "every pair of edge cases matches the exact model" {
   operation = each(Operation.all)
   for a in samples.edges {
     for b in samples.edges { expect Trial { operation, a, b }.mismatch() is none }
+  }
+}
+
+test "every triple of edge cases fuses as in the exact model" {
+  a = each(samples.edges)
+  for b in samples.edges {
+    for c in samples.edges {
+      expect Trial { operation: :mul_add, a, b, c }.mismatch() is none
+    }
   }
 }
 

@@ -100,3 +100,16 @@ pub fn div(a: Int, b: Int) -> Int {
   divisor = units(b)
   nearest(negative, candidate => dividend.compare(candidate.mul(divisor)))
 }
+
+pub fn mul_add(a: Int, b: Int, c: Int) -> Int {
+  if [a, b].any(x => is_nan(x) or is_infinite(x)) { return add(mul(a, b), c) }
+  if is_nan(c) { return nan }
+  if is_infinite(c) { return c }
+
+  sum = signed_units(a).mul(signed_units(b)).add(signed_units(c).shl(284))  // This counts 2^-568s.
+  if sum.is_zero() {
+    return signed(is_negative(a) != is_negative(b) and is_negative(c), 0)
+  }
+
+  nearest(sum.negative, candidate => sum.magnitude.compare(candidate.shl(283)))
+}

@@ -5,9 +5,10 @@ import random { Rng }
 import ./exact
 import ./samples { exponent_of }
 
-pub type Operation = add | sub | mul | div
+pub type Operation = add | sub | mul | div | mul_add
 
-pub data Trial { operation: Operation, a: Int, b: Int }
+// An operation ignores the operands that it doesn't take.
+pub data Trial { operation: Operation, a: Int, b: Int, c: Int = 0 }
 
 pub fn Trial.actual(self) -> Int {
   a = forty.from_bits(u64(@a))
@@ -17,6 +18,7 @@ pub fn Trial.actual(self) -> Int {
     :sub => a.sub(b)
     :mul => a.mul(b)
     :div => a.div(b)
+    :mul_add => a.mul_add(b, forty.from_bits(u64(@c)))
   }
 
   Int(answer.bits)
@@ -28,27 +30,42 @@ pub fn Trial.expected(self) -> Int {
     :sub => exact.sub(@a, @b)
     :mul => exact.mul(@a, @b)
     :div => exact.div(@a, @b)
+    :mul_add => exact.mul_add(@a, @b, @c)
   }
 }
 
 // Describes the trial if the package gets it wrong.
 pub fn Trial.mismatch(self) -> Text? {
   if @actual() == @expected() { return none }
-  "{@operation} of {@a.hex(10)} {@b.hex(10)}"
+  "{@operation} of {@a.hex(10)} {@b.hex(10)} {@c.hex(10)}"
     + " gave {@actual().hex(10)}, and not {@expected().hex(10)}"
 }
 
 // Chooses operands that are likely to be hard for this operation.
 pub fn draw(edit rng: Rng, operation: Operation) -> Trial {
   a = samples.number(edit rng)
-  if rng.below(4) == 0 { return Trial { operation, a, b: samples.number(edit rng) } }
+  if rng.below(4) == 0 {
+    return Trial { operation, a, b: samples.number(edit rng), c: samples.number(edit rng) }
+  }
+
   b = match operation {
     :add | :sub => samples.near(edit rng, a)
-    :mul => samples.with_exponent(edit rng, 255 + exponent_to_aim_at(edit rng) - exponent_of(a))
+    :mul | :mul_add => factor_for(edit rng, a)
     :div => samples.with_exponent(edit rng, 255 + exponent_of(a) - exponent_to_aim_at(edit rng))
   }
 
-  Trial { operation, a, b }
+  if operation is not :mul_add { return Trial { operation, a, b } }
+  Trial { operation, a, b, c: samples.near(edit rng, Trial { operation: :mul, a, b }.actual()) }
+}
+
+fn factor_for(edit rng: Rng, a: Int) -> Int {
+  exponent = exponent_to_aim_at(edit rng)
+  if rng.below(3) > 0 {
+    return samples.with_exponent(edit rng, 255 + exponent - exponent_of(a))
+  }
+
+  // This makes a product with a long run of equal bits, and then a few that differ.
+  Trial { operation: :div, a: samples.with_exponent(edit rng, exponent), b: a }.actual()
 }
 
 // An exponent field for an answer, which is often among the subnormals or about to overflow.

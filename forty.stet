@@ -11,6 +11,8 @@ pub module
 
 part src/comparison, src/rounding, src/integers, src/arithmetic
 
+import ./src/integer_root
+
 const fraction_width = 30
 const bias = 255
 const sign_bit: u64 = 1 << 39

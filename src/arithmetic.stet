@@ -100,6 +100,20 @@ fn mul_add_special(a: Float40, b: Float40, addend: Float40) -> Float40 {
   if addend.is_zero() { a.mul(b) } else if addend.is_nan() { nan } else { addend }
 }
 
+// The root of -0 is -0, and that of any number below zero is a NaN.
+pub fn Float40.sqrt(self) -> Float40 {
+  if not @is_ordinary() or @is_sign_negative() {
+    return if @is_zero() or @bits == infinity_bits { self } else { nan }
+  }
+
+  // The shift makes the exponent even, so that it can be halved. The root then has 32 bits, which
+  // include the guard bit, and the remainder stands for all the bits after that.
+  Scaled { significand, exponent } = @unpack().widened_to(31)
+  shift = 32 + (exponent & 1)
+  (root, remainder) = integer_root.root_and_remainder(significand << shift)
+  round(0, (root << 1) | u64(remainder != 0), ((exponent - shift) >> 1) - 1)
+}
+
 // Whether a number is finite and isn't zero. Zero wraps around, so this takes one comparison.
 fn Float40.is_ordinary(self) -> Bool { @magnitude() -% 1 < infinity_bits - 1 }
 

@@ -76,6 +76,19 @@ test "canceling a rounded product leaves its rounding error" (seed: Int) {
   expect rounded.to_int() is some(whole) and error.to_int() == a * b - whole
 }
 
+fn root(a: Int) -> Text { answer(Trial { operation: :sqrt, a }) }
+
+test root {
+  0x40_8800_0000 => "0x1.8p+1"  // The root of 9 is 3.
+  0x40_0000_0000 => "0x1.6a09e668p+0"
+  0x3f_c000_0001 => "0x1p+0"  // This root is just short of a tie.
+  0x00_0000_0001 => "0x1p-142"
+  0x7f_bfff_ffff => "0x1.fffffffcp+127"
+  0x80_0000_0000 => "-0x0p+0"
+  0x80_0000_0001 => "nan"
+  0x7f_c000_0000 => "inf"
+}
+
 test "halving 1 fades through each subnormal before it reaches zero" {
   var x = forty.one, halvings = 0, subnormals = 0
   while not x.is_zero() {

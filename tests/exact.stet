@@ -113,3 +113,11 @@ pub fn mul_add(a: Int, b: Int, c: Int) -> Int {
 
   nearest(sum.negative, candidate => sum.magnitude.compare(candidate.shl(283)))
 }
+
+pub fn sqrt(a: Int) -> Int {
+  if is_zero(a) or a == infinity { return a }
+  if is_nan(a) or is_negative(a) { return nan }
+
+  square = units(a).shl(286)  // This counts 2^-570s, as a candidate's square does.
+  nearest(false, candidate => square.compare(candidate.mul(candidate)))
+}

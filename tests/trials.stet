@@ -5,10 +5,10 @@ import random { Rng }
 import ./exact
 import ./samples { exponent_of }
 
-pub type Operation = add | sub | mul | div | mul_add
+pub type Operation = add | sub | mul | div | mul_add | sqrt
 
 // An operation ignores the operands that it doesn't take.
-pub data Trial { operation: Operation, a: Int, b: Int, c: Int = 0 }
+pub data Trial { operation: Operation, a: Int, b: Int = 0, c: Int = 0 }
 
 pub fn Trial.actual(self) -> Int {
   a = forty.from_bits(u64(@a))
@@ -19,6 +19,7 @@ pub fn Trial.actual(self) -> Int {
     :mul => a.mul(b)
     :div => a.div(b)
     :mul_add => a.mul_add(b, forty.from_bits(u64(@c)))
+    :sqrt => a.sqrt()
   }
 
   Int(answer.bits)
@@ -31,6 +32,7 @@ pub fn Trial.expected(self) -> Int {
     :mul => exact.mul(@a, @b)
     :div => exact.div(@a, @b)
     :mul_add => exact.mul_add(@a, @b, @c)
+    :sqrt => exact.sqrt(@a)
   }
 }
 
@@ -52,6 +54,7 @@ pub fn draw(edit rng: Rng, operation: Operation) -> Trial {
     :add | :sub => samples.near(edit rng, a)
     :mul | :mul_add => factor_for(edit rng, a)
     :div => samples.with_exponent(edit rng, 255 + exponent_of(a) - exponent_to_aim_at(edit rng))
+    :sqrt => return Trial { operation, a: square_near_a_boundary(edit rng) }
   }
 
   if operation is not :mul_add { return Trial { operation, a, b } }
@@ -66,6 +69,12 @@ fn factor_for(edit rng: Rng, a: Int) -> Int {
 
   // This makes a product with a long run of equal bits, and then a few that differ.
   Trial { operation: :div, a: samples.with_exponent(edit rng, exponent), b: a }.actual()
+}
+
+// A number whose root is exact or nearly so, or is nearly halfway between two numbers.
+fn square_near_a_boundary(edit rng: Rng) -> Int {
+  root = samples.with_exponent(edit rng, rng.between(112, 383))
+  Trial { operation: :mul, a: root, b: root + rng.below(2) }.actual()
 }
 
 // An exponent field for an answer, which is often among the subnormals or about to overflow.

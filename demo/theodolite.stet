@@ -1,0 +1,80 @@
+// What runs inside the instrument. It turns angles and baselines into positions, on flat ground,
+// with nothing but integers and 40-bit arithmetic.
+
+import forty { Float40 }
+import ./trig { Angle, quarter_turn }
+
+// These are in meters.
+pub data Point { east: Float40, north: Float40, height: Float40 }
+
+// An angle above the horizon. A sight that's straight up or down would have no bearing.
+pub type Elevation = Int where -quarter_turn < it < quarter_turn
+
+// A bearing runs clockwise from north.
+pub data Sighting { station: Point, bearing: Angle, elevation: Elevation }
+
+// The range is the length of the sight line that gave the height.
+pub data Fix { position: Point, range: Float40 }
+
+pub type NoFix = parallel_bearings | diverging_bearings
+
+pub fn point_from_millimeters(east: Int, north: Int, height: Int) -> Point {
+  Point { east: meters(east), north: meters(north), height: meters(height) }
+}
+
+fn meters(millimeters: Int) -> Float40 { forty.from_int(millimeters).div(forty.from_int(1000)) }
+
+// Fixes a landmark from the two sightings that cross most squarely. With three stations, that gives
+// a good fix even on the line through two of them.
+pub fn locate(sightings: [Sighting]) -> Fix {
+  require sightings.size >= 2
+
+  var first = sightings[0], second = sightings[1]
+  for at, a in sightings {
+    for b in sightings[at + 1..] {
+      if skew(a, b) < skew(first, second) { (first, second) = (a, b) }
+    }
+  }
+
+  // A steep sight would magnify any error in the distance, so the flatter one gives the height.
+  if second.elevation.abs() < first.elevation.abs() { swap(edit first, edit second) }
+  triangulate(first, second)
+}
+
+// How far two bearings are from crossing at a right angle.
+fn skew(a: Sighting, b: Sighting) -> Int {
+  ((a.bearing - b.bearing).floor_mod(2 * quarter_turn) - quarter_turn).abs()
+}
+
+// Finds where two bearings cross, by the law of sines. The height comes from the first sighting.
+pub fn triangulate(first: Sighting, second: Sighting) -> Fix {
+  // The bearings are subtracted as integers, so even a thin triangle's apex is exact.
+  (apex_sine, _) = trig.sin_cos(trig.wrapped(first.bearing - second.bearing))
+  if apex_sine.is_zero() { fail NoFix.parallel_bearings }
+
+  baseline_east = second.station.east.sub(first.station.east)
+  baseline_north = second.station.north.sub(first.station.north)
+  (first_sine, first_cosine) = trig.sin_cos(first.bearing)
+  (second_sine, second_cosine) = trig.sin_cos(second.bearing)
+  distance = cross(baseline_east, baseline_north, second_sine, second_cosine).div(apex_sine)
+  other_distance = cross(baseline_east, baseline_north, first_sine, first_cosine).div(apex_sine)
+  if not (forty.zero.is_less(distance) and forty.zero.is_less(other_distance)) {
+    fail NoFix.diverging_bearings
+  }
+
+  (sine, cosine) = trig.sin_cos(trig.wrapped(first.elevation))
+  rise = distance.mul(sine).div(cosine)
+  Fix {
+    position: Point {
+      east: distance.mul_add(first_sine, first.station.east),
+      north: distance.mul_add(first_cosine, first.station.north),
+      height: first.station.height.add(rise),
+    },
+    range: distance.mul_add(distance, rise.mul(rise)).sqrt(),
+  }
+}
+
+// The cross product of two vectors on the ground.
+fn cross(a_east: Float40, a_north: Float40, b_east: Float40, b_north: Float40) -> Float40 {
+  a_east.mul_add(b_north, a_north.mul(b_east).neg())
+}

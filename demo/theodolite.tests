@@ -1,0 +1,59 @@
+import ./measure { widened }
+
+const degree = 36_000
+
+fn sighting(east: Int, north: Int, bearing: Angle, elevation: Elevation = 0) -> Sighting {
+  Sighting { station: point_from_millimeters(east * 1000, north * 1000, 2000), bearing, elevation }
+}
+
+fn described(fix: Fix) -> Text {
+  Point { east, north, height } = fix.position
+  [east, north, height, fix.range].map(x => widened(x).to_fixed(5)).join(" ")
+}
+
+test "a right triangle on a baseline of a kilometer" {
+  fix = triangulate(sighting(0, 0, 30 * degree, 45 * degree), sighting(1000, 0, 300 * degree))
+  expect described(fix) == "250.00000 433.01270 502.00000 707.10678"
+}
+
+test "a landmark can be below the station" {
+  fix = triangulate(sighting(0, 0, 180 * degree, -45 * degree), sighting(10, 0, 225 * degree))
+  expect described(fix) == "0.00000 -10.00000 -8.00000 14.14214"
+}
+
+test "parallel bearings give no fix" (bearing: Angle) {
+  other = trig.wrapped(bearing + each(0, 180 * degree))
+  expect triangulate(sighting(0, 0, bearing), sighting(1000, 0, other)) fails :parallel_bearings
+}
+
+test "bearings that cross behind either station give no fix" {
+  (a, b) = each((210, 300), (30, 120), (210, 120))
+  expect triangulate(
+    sighting(0, 0, a * degree),
+    sighting(1000, 0, b * degree),
+  ) fails :diverging_bearings
+}
+
+test "two sightings from one station give no fix" {
+  expect triangulate(sighting(5, 5, 0), sighting(5, 5, degree)) fails :diverging_bearings
+}
+
+// From the ends of a baseline that runs east, two bearings meet if they're on the same side of it,
+// and lean toward each other.
+test "there's a fix exactly when the bearings meet" (a: Angle, b: Angle) {
+  from_first = trig.wrapped(90 * degree - a)
+  from_second = trig.wrapped(90 * degree - b)
+  do_meet = 0 < from_first < from_second < 180 * degree or 180 * degree < from_second < from_first
+  if do_meet {
+    expect triangulate(sighting(0, 0, a), sighting(1000, 0, b)) succeeds
+  } else {
+    expect triangulate(sighting(0, 0, a), sighting(1000, 0, b)) fails _
+  }
+}
+
+test "a third station fixes a landmark that's in line with the other two" {
+  in_line = [sighting(0, 0, 90 * degree), sighting(1000, 0, 270 * degree, 45 * degree)]
+  expect locate(in_line) fails :parallel_bearings
+  fix = locate([in_line[1], sighting(400, 300, 180 * degree), in_line[0]])
+  expect described(fix) == "400.00000 0.00000 2.00000 300.00000"
+}

@@ -29,6 +29,14 @@ fn meters(millimeters: Int) -> Float40 { forty.from_int(millimeters).div(forty.f
 pub fn locate(sightings: [Sighting]) -> Fix {
   require sightings.size >= 2
 
+  (first, second) = best_pair(sightings)
+  triangulate(first, second)
+}
+
+// The two sightings that `locate` uses.
+pub fn best_pair(sightings: [Sighting]) -> (Sighting, Sighting) {
+  require sightings.size >= 2
+
   var first = sightings[0], second = sightings[1]
   for at, a in sightings {
     for b in sightings[at + 1..] {
@@ -37,8 +45,7 @@ pub fn locate(sightings: [Sighting]) -> Fix {
   }
 
   // A steep sight would magnify any error in the distance, so the flatter one gives the height.
-  if second.elevation.abs() < first.elevation.abs() { swap(edit first, edit second) }
-  triangulate(first, second)
+  if second.elevation.abs() < first.elevation.abs() { (second, first) } else { (first, second) }
 }
 
 // How far two bearings are from crossing at a right angle.

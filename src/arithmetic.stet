@@ -4,18 +4,32 @@
 part of forty
 
 pub fn Float40.add(self, other: Float40) -> Float40 {
+  // A sum is only zero if its terms cancel exactly.
+  claim if @is_finite() and other.is_finite() { result.is_zero() == @is_equal(other.neg()) }
+
   if not (@is_finite() & other.is_finite()) { return add_special(self, other) }
 
   // Sorting the two by masks avoids a branch that can't be predicted.
   exchange = (@bits ^ other.bits) & mask(@magnitude() < other.magnitude())
   larger = Float40 { bits: @bits ^ exchange }
   smaller = Float40 { bits: other.bits ^ exchange }
+  prove larger.bits == if @magnitude() < other.magnitude() { other.bits } else { @bits }
+  prove smaller.bits == if @magnitude() < other.magnitude() { @bits } else { other.bits }
 
   // With 32 spare bits, nothing falls off the smaller one unless it's too small to cancel much.
   high = larger.unpack()
   low = smaller.unpack()
   aligned = shift_sticky(low.significand << 32, high.exponent - low.exponent)
   total = add_or_subtract(high.significand << 32, aligned, @sign() != other.sign())
+  prove if high.exponent > low.exponent { high.significand >= 1 << 30 }
+  prove if high.exponent > low.exponent { total >= 1 << 31 }
+  prove if high.exponent == low.exponent { high.significand >= low.significand }
+  prove if high.exponent == low.exponent { total == 0 or total >= 1 << 32 }
+  prove (total == 0)
+    == (@magnitude() == other.magnitude() and (@sign() != other.sign() or @is_zero()))
+  prove (total == 0) == @is_equal(other.neg())
+  prove if total >= 1 << 31 { total.leading_zeros() <= 32 }
+  prove if total >= 1 << 32 { total.leading_zeros() <= 31 }
   if total == 0 { return Float40 { bits: @sign() & other.sign() } }
   round(larger.sign(), total, high.exponent - 32)
 }
@@ -45,6 +59,8 @@ fn mul_special(sign: Sign, a: Float40, b: Float40) -> Float40 {
 
 // The absolute value of a * b, which takes at most 62 bits.
 inline fn exact_product(a: Float40, b: Float40) -> Scaled {
+  claim result.significand < 1 << 62, (result.significand == 0) == (a.is_zero() or b.is_zero())
+
   x = a.unpack()
   y = b.unpack()
   Scaled { significand: x.significand * y.significand, exponent: x.exponent + y.exponent }
@@ -71,6 +87,8 @@ fn div_special(sign: Sign, a: Float40, b: Float40) -> Float40 {
 
 // self * factor + addend, rounded once.
 pub fn Float40.mul_add(self, factor: Float40, addend: Float40) -> Float40 {
+  claim never panics
+
   if not (@is_ordinary() & factor.is_ordinary() & addend.is_ordinary()) {
     return mul_add_special(self, factor, addend)
   }
@@ -87,7 +105,9 @@ pub fn Float40.mul_add(self, factor: Float40, addend: Float40) -> Float40 {
   opposed = @sign() ^ factor.sign() ^ addend.sign()
   total = add_or_subtract(max(left, right), min(left, right), opposed != 0)
   if total == 0 { return zero }
-  round(addend.sign() ^ (opposed & mask(left > right)), total, exponent)
+  sign = addend.sign() ^ (opposed & mask(left > right))
+  prove sign == 0 or sign == sign_bit by bits
+  round(sign, total, exponent)
 }
 
 // The same, when at least one operand is zero, infinite or a NaN.
@@ -118,10 +138,16 @@ pub fn Float40.sqrt(self) -> Float40 {
 fn Float40.is_ordinary(self) -> Bool { @magnitude() -% 1 < infinity_bits - 1 }
 
 // All ones if the condition holds, and otherwise all zeros.
-inline fn mask(condition: Bool) -> u64 { u64(0) -% u64(condition) }
+inline fn mask(condition: Bool) -> u64 {
+  claim result == if condition { u64.max_value() } else { 0 }
+
+  u64(0) -% u64(condition)
+}
 
 // a + b or a - b, without a branch. It subtracts by adding the two's complement.
 inline fn add_or_subtract(a: u64, b: u64, is_subtraction: Bool) -> u64 {
+  claim result == if is_subtraction { a -% b } else { a +% b }
+
   flip = mask(is_subtraction)
   a +% ((b ^ flip) -% flip)
 }

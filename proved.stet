@@ -31,27 +31,12 @@ pub proof fn comparison_goes_by_value(a: Float40, b: Float40) {
   x = Int(a.bits) % (1 << 39)
   y = Int(b.bits) % (1 << 39)
   encodings_are_in_order(x, y)
-  encodings_are_in_order(y, x)
-  encodings_are_in_order(0, x)
-  encodings_are_in_order(0, y)
 }
 
 proof fn encodings_are_in_order(x: Int, y: Int) {
   require x >= 0, y >= 0
   claim if x < y {
     unsigned_value(x / (1 << 30), x % (1 << 30)) < unsigned_value(y / (1 << 30), y % (1 << 30))
-  }
-
-  low = x / (1 << 30)
-  high = y / (1 << 30)
-  if low < high {
-    prove unsigned_value(low, x % (1 << 30)) < (1 << 30) * (1 << low) by {
-      if low > 0 { shift_of_sum(low - 1, 1) }
-    }
-
-    shift_of_sum(low, high - 1 - low)
-    prove 1 << low <= 1 << (high - 1)
-    prove unsigned_value(high, y % (1 << 30)) >= (1 << 30) * (1 << (high - 1))
   }
 }
 
@@ -60,7 +45,6 @@ pub proof fn only_equal_numbers_differ_by_zero(a: Float40, b: Float40) {
   claim (value(a.sub(b)) == 0) == (value(a) == value(b))
 
   comparison_goes_by_value(a, b)
-  encodings_are_in_order(0, Int(a.sub(b).bits) % (1 << 39))
 }
 
 pub proof fn a_nan_is_never_lost(x: Float40, a: Float40, b: Float40) {

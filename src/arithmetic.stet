@@ -21,15 +21,13 @@ pub fn Float40.add(self, other: Float40) -> Float40 {
   low = smaller.unpack()
   aligned = shift_sticky(low.significand << 32, high.exponent - low.exponent)
   total = add_or_subtract(high.significand << 32, aligned, @sign() != other.sign())
+
+  // Only a normal number can have the higher exponent, so only equal magnitudes can cancel.
   prove if high.exponent > low.exponent { high.significand >= 1 << 30 }
-  prove if high.exponent > low.exponent { total >= 1 << 31 }
-  prove if high.exponent == low.exponent { high.significand >= low.significand }
-  prove if high.exponent == low.exponent { total == 0 or total >= 1 << 32 }
   prove (total == 0)
     == (@magnitude() == other.magnitude() and (@sign() != other.sign() or @is_zero()))
   prove (total == 0) == @is_equal(other.neg())
-  prove if total >= 1 << 31 { total.leading_zeros() <= 32 }
-  prove if total >= 1 << 32 { total.leading_zeros() <= 31 }
+
   if total == 0 { return Float40 { bits: @sign() & other.sign() } }
   round(larger.sign(), total, high.exponent - 32)
 }

@@ -25,26 +25,28 @@ pub type Bits = u64 where it < 1 << 40
 // A sign bit, in its place in the encoding.
 type Sign = u64 where it == 0 or it == sign_bit
 
-// Other packages can't use == on these, since it would compare encodings and not values.
-pub type Float40 { pub readonly bits: Bits }
+// The field is private so that other packages can't use ==, which would compare encodings and so
+// tell 0 from -0.
+pub type Float40 { encoding: Bits }
 
-pub const zero: Float40 = Float40 { bits: 0 }
-pub const one: Float40 = Float40 { bits: bias << fraction_width }
-pub const infinity: Float40 = Float40 { bits: infinity_bits }
+pub const zero: Float40 = Float40 { encoding: 0 }
+pub const one: Float40 = Float40 { encoding: bias << fraction_width }
+pub const infinity: Float40 = Float40 { encoding: infinity_bits }
 
 // The answer to every invalid operation, and to all arithmetic on a NaN.
-pub const nan: Float40 = Float40 { bits: infinity_bits | (hidden_bit >> 1) }
+pub const nan: Float40 = Float40 { encoding: infinity_bits | (hidden_bit >> 1) }
 
 // The largest finite number, which is 2^256 - 2^225.
-pub const largest: Float40 = Float40 { bits: infinity_bits - 1 }
+pub const largest: Float40 = Float40 { encoding: infinity_bits - 1 }
 
 // The smallest number with full precision, which is 2^-254.
-pub const smallest_normal: Float40 = Float40 { bits: hidden_bit }
+pub const smallest_normal: Float40 = Float40 { encoding: hidden_bit }
 
 // The smallest number above zero, which is 2^-284.
-pub const smallest: Float40 = Float40 { bits: 1 }
+pub const smallest: Float40 = Float40 { encoding: 1 }
 
-pub fn from_bits(bits: Bits) -> Float40 { Float40 { bits } }
+pub fn from_bits(bits: Bits) -> Float40 { Float40 { encoding: bits } }
+pub fn Float40.bits(self) -> Bits { @encoding }
 
 pub fn Float40.is_zero(self) -> Bool { @magnitude() == 0 }
 pub fn Float40.is_subnormal(self) -> Bool { 0 < @magnitude() < hidden_bit }
@@ -53,15 +55,15 @@ pub fn Float40.is_infinite(self) -> Bool { @magnitude() == infinity_bits }
 pub fn Float40.is_nan(self) -> Bool { @magnitude() > infinity_bits }
 
 // Whether the sign bit is set, as it also is in -0.
-pub fn Float40.is_sign_negative(self) -> Bool { @bits >= sign_bit }
+pub fn Float40.is_sign_negative(self) -> Bool { @encoding >= sign_bit }
 
-pub fn Float40.neg(self) -> Float40 { Float40 { bits: @bits ^ sign_bit } }
-pub fn Float40.abs(self) -> Float40 { Float40 { bits: @magnitude() } }
+pub fn Float40.neg(self) -> Float40 { Float40 { encoding: @encoding ^ sign_bit } }
+pub fn Float40.abs(self) -> Float40 { Float40 { encoding: @magnitude() } }
 
-fn Float40.sign(self) -> Sign { @bits & sign_bit }
+fn Float40.sign(self) -> Sign { @encoding & sign_bit }
 
 // The bits without the sign. These are in the same order as the numbers' absolute values.
-fn Float40.magnitude(self) -> u64 { @bits & (sign_bit - 1) }
+fn Float40.magnitude(self) -> u64 { @encoding & (sign_bit - 1) }
 
 // A number prints exactly, in C's hexadecimal notation, so 3 is 0x1.8p+1.
 pub Float40 is Shown {
@@ -73,7 +75,7 @@ pub Float40 is Shown {
 
     field = Int(@magnitude() >> fraction_width)
     exponent = max(field, 1) - bias
-    padded = "{min(field, 1)}.{((@bits & (hidden_bit - 1)) << 2).hex(8)}"
+    padded = "{min(field, 1)}.{((@encoding & (hidden_bit - 1)) << 2).hex(8)}"
     var digits = padded[..]
     while digits.strip_suffix("0") is some(shorter) { digits = shorter }
     "{sign}0x{digits.trim_suffix(".")}p{if exponent < 0 { "" } else { "+" }}{exponent}"

@@ -21,7 +21,7 @@ test "the constants are what their comments say" {
 
 test "every pattern is just one of finite, infinite and NaN" (bits: Bits) {
   x = from_bits(bits)
-  expect x.bits == bits
+  expect x.bits() == bits
   expect Int(x.is_finite()) + Int(x.is_infinite()) + Int(x.is_nan()) == 1
 }
 

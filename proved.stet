@@ -5,16 +5,16 @@ import ./forty { Comparison, Float40 }
 // A number's true value, as a count of the smallest subnormal. This is the format's definition. An
 // infinity comes out beyond every finite number.
 spec fn value(x: Float40) -> Int {
-  magnitude = unsigned_value(Int(x.bits) % (1 << 39) / (1 << 30), Int(x.bits) % (1 << 30))
-  if x.bits >= 1 << 39 { -magnitude } else { magnitude }
+  magnitude = unsigned_value(Int(x.bits()) % (1 << 39) / (1 << 30), Int(x.bits()) % (1 << 30))
+  if x.bits() >= 1 << 39 { -magnitude } else { magnitude }
 }
 
 spec fn unsigned_value(exponent: Int, fraction: Int) -> Int {
   if exponent <= 0 { fraction } else { ((1 << 30) + fraction) * (1 << (exponent - 1)) }
 }
 
-spec fn is_finite(x: Float40) -> Bool { Int(x.bits) % (1 << 39) < 511 << 30 }
-spec fn is_nan(x: Float40) -> Bool { Int(x.bits) % (1 << 39) > 511 << 30 }
+spec fn is_finite(x: Float40) -> Bool { Int(x.bits()) % (1 << 39) < 511 << 30 }
+spec fn is_nan(x: Float40) -> Bool { Int(x.bits()) % (1 << 39) > 511 << 30 }
 
 pub proof fn comparison_goes_by_value(a: Float40, b: Float40) {
   claim (a.compare(b) is :unordered) == (is_nan(a) or is_nan(b))
@@ -28,8 +28,8 @@ pub proof fn comparison_goes_by_value(a: Float40, b: Float40) {
     not (a.is_less(b) or a.is_equal(b) or a.is_at_most(b))
   }
 
-  x = Int(a.bits) % (1 << 39)
-  y = Int(b.bits) % (1 << 39)
+  x = Int(a.bits()) % (1 << 39)
+  y = Int(b.bits()) % (1 << 39)
   encodings_are_in_order(x, y)
 }
 

@@ -38,14 +38,14 @@ fn main() {
   })
 
   start = Clock.monotonic()
-  time("add", inputs, x => x.a.add(x.b).bits)
-  time("sub", inputs, x => x.a.sub(x.b).bits)
-  time("mul", inputs, x => x.a.mul(x.b).bits)
-  time("div", inputs, x => x.a.div(x.b).bits)
-  time("mul_add", inputs, x => x.a.mul_add(x.b, x.c).bits)
-  time("sqrt", inputs, x => x.a.abs().sqrt().bits)
+  time("add", inputs, x => x.a.add(x.b).bits())
+  time("sub", inputs, x => x.a.sub(x.b).bits())
+  time("mul", inputs, x => x.a.mul(x.b).bits())
+  time("div", inputs, x => x.a.div(x.b).bits())
+  time("mul_add", inputs, x => x.a.mul_add(x.b, x.c).bits())
+  time("sqrt", inputs, x => x.a.abs().sqrt().bits())
   time("is_less", inputs, x => u64(x.a.is_less(x.b)))
-  time("from_int", inputs, x => forty.from_int(x.n).bits)
+  time("from_int", inputs, x => forty.from_int(x.n).bits())
   time("round_to_int", inputs, x => u64.wrap(x.a.round_to_int() else panic("it's at most 2^20")))
 
   seconds = (Clock.monotonic() - start).float_seconds()

@@ -9,12 +9,12 @@ pub fn widened(x: Float40) -> F64 {
   require x.is_finite()
 
   field = exponent_field(x)
-  significand = Int(x.bits % (1 << 30)) + (min(field, 1) << 30)
+  significand = Int(x.bits() % (1 << 30)) + (min(field, 1) << 30)
   magnitude = F64(significand) * last_place(x)
   if x.is_sign_negative() { -magnitude } else { magnitude }
 }
 
-fn exponent_field(x: Float40) -> Int { Int(x.abs().bits >> 30) }
+fn exponent_field(x: Float40) -> Int { Int(x.abs().bits() >> 30) }
 
 // What the lowest bit of x is worth.
 fn last_place(x: Float40) -> F64 { F64(2).powi(max(exponent_field(x), 1) - 285) }

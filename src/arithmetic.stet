@@ -10,11 +10,12 @@ pub fn Float40.add(self, other: Float40) -> Float40 {
   if not (@is_finite() & other.is_finite()) { return add_special(self, other) }
 
   // Sorting the two by masks avoids a branch that can't be predicted.
-  exchange = (@bits ^ other.bits) & mask(@magnitude() < other.magnitude())
-  larger = Float40 { bits: @bits ^ exchange }
-  smaller = Float40 { bits: other.bits ^ exchange }
-  prove larger.bits == if @magnitude() < other.magnitude() { other.bits } else { @bits }
-  prove smaller.bits == if @magnitude() < other.magnitude() { @bits } else { other.bits }
+  exchange = (@encoding ^ other.encoding) & mask(@magnitude() < other.magnitude())
+  larger = Float40 { encoding: @encoding ^ exchange }
+  smaller = Float40 { encoding: other.encoding ^ exchange }
+  prove larger.encoding == if @magnitude() < other.magnitude() { other.encoding } else { @encoding }
+  prove smaller.encoding
+    == if @magnitude() < other.magnitude() { @encoding } else { other.encoding }
 
   // With 32 spare bits, nothing falls off the smaller one unless it's too small to cancel much.
   high = larger.unpack()
@@ -28,7 +29,7 @@ pub fn Float40.add(self, other: Float40) -> Float40 {
     == (@magnitude() == other.magnitude() and (@sign() != other.sign() or @is_zero()))
   prove (total == 0) == @is_equal(other.neg())
 
-  if total == 0 { return Float40 { bits: @sign() & other.sign() } }
+  if total == 0 { return Float40 { encoding: @sign() & other.sign() } }
   round(larger.sign(), total, high.exponent - 32)
 }
 
@@ -36,7 +37,7 @@ pub fn Float40.sub(self, other: Float40) -> Float40 { @add(other.neg()) }
 
 // The sum, when at least one term is infinite or a NaN.
 fn add_special(a: Float40, b: Float40) -> Float40 {
-  if a.is_nan() or b.is_nan() or a.bits == b.neg().bits { return nan }
+  if a.is_nan() or b.is_nan() or a.encoding == b.neg().encoding { return nan }
   if a.is_infinite() { a } else { b }
 }
 
@@ -50,9 +51,9 @@ pub fn Float40.mul(self, other: Float40) -> Float40 {
 
 // The product, when at least one factor is zero, infinite or a NaN.
 fn mul_special(sign: Sign, a: Float40, b: Float40) -> Float40 {
-  if a.is_finite() and b.is_finite() { return Float40 { bits: sign } }
+  if a.is_finite() and b.is_finite() { return Float40 { encoding: sign } }
   if a.is_nan() or b.is_nan() or a.is_zero() or b.is_zero() { return nan }
-  Float40 { bits: sign | infinity_bits }
+  Float40 { encoding: sign | infinity_bits }
 }
 
 // The absolute value of a * b, which takes at most 62 bits.
@@ -80,7 +81,7 @@ pub fn Float40.div(self, divisor: Float40) -> Float40 {
 // The quotient, when at least one operand is zero, infinite or a NaN.
 fn div_special(sign: Sign, a: Float40, b: Float40) -> Float40 {
   if a.is_nan() or b.is_nan() or a.magnitude() == b.magnitude() { return nan }
-  Float40 { bits: if a.is_zero() or b.is_infinite() { sign } else { sign | infinity_bits } }
+  Float40 { encoding: if a.is_zero() or b.is_infinite() { sign } else { sign | infinity_bits } }
 }
 
 // self * factor + addend, rounded once.
@@ -121,7 +122,7 @@ fn mul_add_special(a: Float40, b: Float40, addend: Float40) -> Float40 {
 // The root of -0 is -0, and that of any number below zero is a NaN.
 pub fn Float40.sqrt(self) -> Float40 {
   if not @is_ordinary() or @is_sign_negative() {
-    return if @is_zero() or @bits == infinity_bits { self } else { nan }
+    return if @is_zero() or @encoding == infinity_bits { self } else { nan }
   }
 
   // The shift makes the exponent even, so that it can be halved. The root then has 32 bits, which

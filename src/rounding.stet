@@ -74,5 +74,5 @@ inline fn round(sign: Sign, significand: u64, exponent: Int) -> Float40 {
   // The hidden bit adds the last 1 to the exponent field. A carry out of the fraction adds another,
   // which takes a subnormal up to a normal number, or the largest number up to infinity.
   magnitude = (u64(binade) << fraction_width) + kept + increment
-  Float40 { bits: sign | min(magnitude, infinity_bits) }
+  Float40 { encoding: sign | min(magnitude, infinity_bits) }
 }

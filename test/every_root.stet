@@ -12,7 +12,7 @@ fn is_root_right(offset: Int) -> Bool {
 
   // The number counts 2^-62s and the root counts 2^-31s, so the root's neighbors are 2 away.
   number = i128((1 << 30) + offset % (1 << 30)) << (32 + offset / (1 << 30))
-  halves = i128(Int(root.bits) - first_bits + (1 << 30)) * 2
+  halves = i128(Int(root.bits()) - first_bits + (1 << 30)) * 2
   (halves - 1) * (halves - 1) < number < (halves + 1) * (halves + 1)
 }
 

@@ -124,6 +124,6 @@ test "hard operands match the exact model" (seed: Int) {
 }
 
 test "the difference of two neighbors is never zero" (x: Float40) {
-  next = forty.from_bits(x.bits ^ 1)
+  next = forty.from_bits(x.bits() ^ 1)
   expect not x.sub(next).is_zero()
 }

@@ -37,7 +37,7 @@ test "every 32-bit integer comes back unchanged" (n: i32) { expect forty.from_in
 test "integers are rounded as the exact model rounds them" (seed: Int) {
   var rng = random.new(seed)
   for n in [seed, samples.integer(edit rng), samples.integer(edit rng)] {
-    expect forty.from_int(n).bits == exact.from_int(n)
+    expect forty.from_int(n).bits() == exact.from_int(n)
   }
 }
 

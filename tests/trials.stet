@@ -22,7 +22,7 @@ pub fn Trial.actual(self) -> Int {
     :sqrt => a.sqrt()
   }
 
-  Int(answer.bits)
+  Int(answer.bits())
 }
 
 pub fn Trial.expected(self) -> Int {

@@ -16,7 +16,7 @@ test sum {
   0x3f_c000_0000, 0x38_0000_0000 => "0x1p+0"           // 1 + 2^-31 is a tie, and goes down to even.
   0x3f_c000_0001, 0x38_0000_0000 => "0x1.00000008p+0"  // This tie goes up to even.
   0x3f_c000_0000, 0x38_0000_0001 => "0x1.00000004p+0"  // This is just past a tie.
-  0x3f_c000_0000, 0xb7_c000_0001 => "0x1.fffffffcp-1"  // This borrows from the sticky bit.
+  0x3f_c000_0000, 0xb7_c000_0001 => "0x1.fffffffcp-1"  // This is just short of a tie.
   0x00_4000_0001, 0x80_4000_0000 => "0x0.00000004p-254"
   0x7f_bfff_ffff, 0x77_bfff_ffff => "0x1.fffffffcp+255"  // Just under half a step doesn't overflow.
   0x7f_bfff_ffff, 0x77_c000_0000 => "inf"
@@ -65,6 +65,13 @@ test fused {
   0x7f_8000_0000, 0x40_0000_0000, 0xff_c000_0000 => "-inf"
   0x80_0000_0001, 0x00_0000_0001, 0x00_0000_0000 => "-0x0p+0"
   0x7f_c000_0000, 0x00_0000_0000, 0x3f_c000_0000 => "nan"
+}
+
+// These significands multiply to 0x206a_63aa_0000_0001, which is a tie at bit 33 but for its last
+// bit. Random operands almost never do that.
+test "a product's last bit breaks a tie even after it's shifted out of the word" {
+  expect product(0x1f_bfff_ffb3, 0x1f_80d4_c77b) == "0x0.206a63acp-254"
+  expect fused(0x3f_ffff_ffb3, 0x3f_c0d4_c77b, 0x40_c000_0000) == "0x1.206a63acp+4"
 }
 
 test "canceling a rounded product leaves its rounding error" (seed: Int) {

@@ -9,4 +9,10 @@ None. SPEC.md leaves the format, the special values and the survey to the builde
 3. Numbers compare by their true values.
 4. An invalid or oversized result never passes for an ordinary number, even when I convert it to an integer.
 5. Whatever bits I give it, the arithmetic needs only integer instructions, and never allocates, crashes or hangs.
-6. The theodolite never gives me a position from sight lines that don't meet, and the errors that it reports are measured.
+6. The theodolite never gives me a position from bearings that don't meet, and the errors that it reports are measured.
+
+## Other rules
+- A NaN that arithmetic returns is always the constant `nan`, so payloads aren't passed on. `from_bits` keeps any NaN's bits, and `neg` and `abs` change only its sign.
+- Terms that cancel exactly give +0. A nonzero answer that's too small for the format gives a zero of its own sign.
+- The survey's ground is flat, with no curvature or refraction, and its only instrument error is the rounding of each reading.
+- A landmark is fixed from the two stations whose bearings cross most squarely, and its height comes from the flatter of those two sights. The other sight's elevation isn't checked against it.

@@ -1,3 +1,63 @@
 # forty
 
-Floating point in 40 bits, built from integer operations alone. SPEC.md says what it's for.
+Floating point in 40 bits, built from integer operations alone. It has the four basic operations, square root, fused multiply-add, comparison and integer conversion. Each answer is the exact one rounded once, with ties to even. Nothing but printing allocates.
+
+Add it to a program with `stet add PATH/TO/THIS/FOLDER survey/forty`, and then:
+
+```stet
+import survey/forty
+
+fn main() {
+  three = forty.from_int(3)
+  four = forty.from_int(4)
+  hypotenuse = three.mul_add(three, four.mul(four)).sqrt()
+  if hypotenuse.round_to_int() is some(n) { Console.print("{n}") }  // 5
+
+  third = forty.one.div(three)
+  Console.print("{third}")  // 0x1.55555554p-2
+  Console.print("{third.mul_add(three, forty.one.neg())}")  // -0x1p-32
+}
+```
+
+| To | Use |
+|-|-|
+| Make a `Float40` | `from_int(n)` or `from_bits(bits)`, or `zero`, `one`, `infinity`, `nan`, `largest`, `smallest_normal` and `smallest` |
+| Calculate | `a.add(b)`, `sub`, `mul`, `div`, `a.mul_add(b, c)`, `a.sqrt()`, `neg` and `abs` |
+| Compare | `a.compare(b)`, which may be `:unordered`, or `is_equal`, `is_less` and `is_at_most`. There's no `==` |
+| Get an Int | `to_int()` drops the fraction, and `round_to_int()` takes ties to even. Both give none for a NaN or an answer that doesn't fit |
+| Look at one | `is_zero`, `is_subnormal`, `is_finite`, `is_infinite`, `is_nan`, `is_sign_negative` and `bits`. `"{a}"` prints it exactly, in hexadecimal |
+
+## The format
+There's a sign bit, 9 bits of exponent with a bias of 255, and 30 bits of fraction. That gives a little over nine decimal digits, from 2^-254 to just under 2^256 (about 10^77), and subnormals down to 2^-284. With 30 bits, a fused multiply-add fits in one 64-bit word.
+
+Zeros, infinities and NaNs behave as in IEEE 754. An overflow gives an infinity, and so does 1/0. An invalid operation, such as 0/0 or the root of -1, gives a NaN. There are no exception flags, traps or other rounding modes.
+
+## The theodolite
+    stet build demo/main.stet -o tmp/demo && tmp/demo
+
+Three stations about 3 km apart sight 100,000 landmarks, reading angles to a tenth of an arcsecond. The instrument (demo/theodolite.stet and demo/trig.stet) uses only integers and this package. The rest of the demo makes up the world, and measures these errors with 64-bit floats:
+
+| Error | Worst | Root mean square |
+|-|-:|-:|
+| A position, against the truth | 3.72 mm | 0.80 mm |
+| A position, against 64-bit arithmetic on the same readings | 0.0090 mm | 0.0015 mm |
+| A sine or cosine, over all 12,960,000 angles | 6.48e-10 | 1.47e-10 |
+| The same, in units of the last place | 1.84 | 0.42 |
+
+## Speed
+    stet build bench/main.stet -o tmp/bench && tmp/bench
+
+On one core of a Xeon server, that does 90 million operations in about 0.8 s. An addition or a multiplication takes about 8 ns, a division 11, a square root 12 and a fused multiply-add 17.
+
+## What's proved
+These hold for every input (proved.stet):
+- Subtracting two finite numbers gives zero only if they're equal.
+- Numbers compare by their true values, and a NaN is unordered.
+- Arithmetic on a NaN gives a NaN, and neither a NaN nor an infinity converts to an integer.
+- The arithmetic, comparisons and conversions always finish, and the compiler checks that they don't allocate. Apart from `sqrt`, they're also proved never to panic.
+
+## What's only tested
+- **Correct rounding.** Arithmetic and conversions are compared with a slow model on very wide integers (tests/exact.stet). The arithmetic gets every combination of 40 edge cases, and 1.2 million random ones that favor ties, cancellation, subnormals and overflow. The processor's own floats give a second opinion on signs, infinities and NaNs.
+- **Square roots.** Each of the 2^31 significands from 1 up to 4 is checked by squaring, which also shows that none of them panics.
+- **That no hardware float is used,** by a search of the source.
+- **Printing, and all of the theodolite,** including its refusal of bearings that don't meet.

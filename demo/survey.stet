@@ -34,7 +34,7 @@ pub fn run(landmark_count: Size, seed: Int) -> Report {
   var rng = random.new(seed), report = Report {}
   for _ in 0..landmark_count {
     truth = random_landmark(edit rng)
-    sightings = stations.filter_map(station => sight(station, truth))
+    sightings = sightings_of(truth)
     fix = theodolite.locate(sightings) catch _ {
       report.unfixed += 1
       continue
@@ -50,12 +50,16 @@ pub fn run(landmark_count: Size, seed: Int) -> Report {
 }
 
 // Somewhere in a square of 6 km around the stations, and up to 300 m high.
-fn random_landmark(edit rng: Rng) -> Place {
+pub fn random_landmark(edit rng: Rng) -> Place {
   Place {
     east: rng.float() * 6000.0 - 1400.0,
     north: rng.float() * 6000.0 - 1600.0,
     height: rng.float() * 300.0,
   }
+}
+
+pub fn sightings_of(landmark: Place) -> List<Sighting> {
+  stations.filter_map(station => sight(station, landmark))
 }
 
 // What the circles read, to the nearest count. It's none for a landmark that's straight overhead or

@@ -1,0 +1,19 @@
+// Times a piece of work many times over.
+
+pub const passes = 100
+
+// Prints the time for each item, on average and in the quickest pass, which a busy machine disturbs
+// least. The checksum of the answers shows that two builds agree.
+pub fn report(name: Str, item_count: Int, times: [Duration], checksum: u64) {
+  nanoseconds = times.map(time => time.float_seconds() * 1e9 / F64(item_count))
+  mean = nanoseconds.sum() / F64(times.size)
+  best = nanoseconds.min() else panic("there's at least one pass")
+  Console.print(
+    "{name.pad_end(22)}{mean.to_fixed(2).pad_start(8)} ns, at best"
+      + "{best.to_fixed(2).pad_start(8)}   {checksum.hex(16)}"
+  )
+}
+
+pub fn mixed(checksum: u64, answer: u64) -> u64 {
+  (checksum.rotate_left(5) ^ answer) *% 0x9e37_79b9
+}

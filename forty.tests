@@ -31,7 +31,8 @@ test "subnormals lie between zero and the smallest normal number" {
   expect zero.neg().is_zero() and not smallest.is_zero()
 }
 
-test "neg and abs change only the sign" (x: Float40) {
+test "neg and abs change only the sign" (bits: Bits) {
+  x = from_bits(bits)
   expect x.neg().is_sign_negative() != x.is_sign_negative()
   expect x.neg().neg() == x
   expect x.abs() == if x.is_sign_negative() { x.neg() } else { x }

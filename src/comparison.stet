@@ -15,7 +15,8 @@ pub fn Float40.is_equal(self, other: Float40) -> Bool { @compare(other) is :equa
 pub fn Float40.is_less(self, other: Float40) -> Bool { @compare(other) is :less }
 pub fn Float40.is_at_most(self, other: Float40) -> Bool { @compare(other) is :less | :equal }
 
-// How many steps a number is from zero, counting down for a negative one.
-fn Float40.rank(self) -> Int {
-  if @is_sign_negative() { -Int(@magnitude()) } else { Int(@magnitude()) }
+// An integer that's in the same order as the numbers are, and is 0 for both zeros.
+inline fn Float40.rank(self) -> Int {
+  steps = (Int(@binade) - zero_binade - 1) << fraction_width
+  @significand + if @is_sign_negative() { -steps } else { steps }
 }

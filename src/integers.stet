@@ -5,7 +5,7 @@ part of forty
 // The nearest number to n, with ties to even. It's exact from -2^31 to 2^31.
 pub fn from_int(n: Int) -> Float40 {
   if n == 0 { return zero }
-  round(if n < 0 { sign_bit } else { 0 }, u64(i128(n).abs()), 0)
+  round(n < 0, u64(i128(n).abs()), 0)
 }
 
 // Drops the fraction, so -2.9 gives -2. It's none for a NaN, or if the answer doesn't fit an Int.

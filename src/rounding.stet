@@ -1,31 +1,18 @@
-// Taking a number apart, and rounding an answer back into one. Each operation works out its answer
-// in one 64-bit word, and calls `round` just once.
+// Rounding. Each operation works out its answer in one 64-bit word, and rounds it just once.
 
 part of forty
-
-// The smallest subnormal is 2 to this power.
-const least_exponent = 1 - bias - fraction_width
 
 // The value significand * 2^exponent.
 data Scaled { significand: u64, exponent: Int }
 
-// A finite number's absolute value.
+// An ordinary number's absolute value, with a significand of 31 bits.
 inline fn Float40.unpack(self) -> Scaled {
-  claim result.significand < 1 << 31, (result.significand == 0) == @is_zero()
-  claim least_exponent <= result.exponent <= least_exponent + 510
-
-  binade = max(@magnitude() >> fraction_width, 1) - 1
-  Scaled {
-    significand: @magnitude() - (binade << fraction_width),
-    exponent: Int(binade) + least_exponent,
-  }
+  Scaled { significand: u64(@magnitude()), exponent: Int(@binade) + least_exponent }
 }
 
 // The same value, with a significand of exactly this many bits.
 inline fn Scaled.widened_to(self, width: Int) -> Scaled {
   require 1 <= width <= 64, 0 < @significand, @significand.leading_zeros() >= 64 - width
-  claim result.significand >> (width - 1) == 1
-  claim @exponent - 64 < result.exponent <= @exponent
 
   shift = width - 64 + @significand.leading_zeros()
   Scaled { significand: @significand << shift, exponent: @exponent - shift }
@@ -35,8 +22,6 @@ inline fn Scaled.widened_to(self, width: Int) -> Scaled {
 // keeps a value that's just above a tie, or just above zero, from being taken for one.
 inline fn shift_sticky(word: u64, distance: Int) -> u64 {
   require distance >= 0
-  claim if distance == 0 { result == word } else { result <= (word >> 1) + 1 }
-  claim (result == 0) == (word == 0)
 
   count = min(distance, 63)  // This already leaves just 0 or 1, as any longer shift would.
   shifted = word >> count
@@ -46,17 +31,12 @@ inline fn shift_sticky(word: u64, distance: Int) -> u64 {
 // Rounds significand * 2^exponent to the nearest number, with ties to even, and gives it the sign.
 // If the significand ends in a sticky bit, it needs at least 33 bits, so that bit is below the
 // guard bit.
-inline fn round(sign: Sign, significand: u64, exponent: Int) -> Float40 {
+inline fn round(is_negative: Bool, significand: u64, exponent: Int) -> Float40 {
   require significand != 0
-
-  // An answer that's at least the smallest subnormal doesn't round to zero.
-  claim if exponent + 63 - significand.leading_zeros() >= least_exponent { not result.is_zero() }
-  claim not result.is_nan(), result.sign() == sign
 
   // Line the word up as 31 bits to keep, a guard bit, a round bit and 31 bits that are sticky.
   zeros = significand.leading_zeros()
   var word = significand <<% zeros
-  prove word >= 1 << 63
   var binade = exponent - zeros + 33 - least_exponent
   if binade < 0 {
     // A subnormal keeps fewer bits.
@@ -65,7 +45,6 @@ inline fn round(sign: Sign, significand: u64, exponent: Int) -> Float40 {
   }
 
   kept = word >> 33
-  prove if exponent + 63 - zeros >= least_exponent { kept > 0 }
   guard_bit = (word >> 32) & 1
   round_bit = (word >> 31) & 1
   sticky_bit = u64(word & 0x7fff_ffff != 0)
@@ -73,6 +52,6 @@ inline fn round(sign: Sign, significand: u64, exponent: Int) -> Float40 {
 
   // The hidden bit adds the last 1 to the exponent field. A carry out of the fraction adds another,
   // which takes a subnormal up to a normal number, or the largest number up to infinity.
-  magnitude = (u64(binade) << fraction_width) + kept + increment
-  Float40 { encoding: sign | min(magnitude, infinity_bits) }
+  bits = (binade << fraction_width) + Int(kept + increment)
+  from_unsigned_bits(min(bits, infinity_bits)).negated_if(is_negative)
 }

@@ -1,4 +1,4 @@
-import forty { Float40 }
+import forty { Bits }
 import random
 import ./samples
 import ./trials { Operation, Trial }
@@ -130,7 +130,6 @@ test "hard operands match the exact model" (seed: Int) {
   }
 }
 
-test "the difference of two neighbors is never zero" (x: Float40) {
-  next = forty.from_bits(x.bits() ^ 1)
-  expect not x.sub(next).is_zero()
+test "the difference of two neighbors is never zero" (bits: Bits) {
+  expect not forty.from_bits(bits).sub(forty.from_bits(bits ^ 1)).is_zero()
 }

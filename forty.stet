@@ -12,7 +12,13 @@
 
 pub module
 
-part src/encoding, src/comparison, src/rounding, src/integers, src/arithmetic
+part src/encoding
+part src/comparison
+part src/rounding
+part src/words
+part src/integers
+part src/arithmetic
+part src/general
 
 import hint
 import ./src/integer_root

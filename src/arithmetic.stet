@@ -1,121 +1,34 @@
-// The arithmetic. Each operation first deals with zeros, infinities and NaNs, and then works out
-// enough of the exact answer for `round`.
+// The arithmetic's quick paths, which are inlined into their callers. Each works on signed
+// significands without looking at what kind of number it has, and then checks that its answer is a
+// normal number. If it isn't, the operation starts again in general.stet.
 
 part of forty
 
-pub fn Float40.add(self, other: Float40) -> Float40 {
+pub inline fn Float40.add(self, other: Float40) -> Float40 {
   // A sum is only zero if its terms cancel exactly.
   tested claim if @is_finite() and other.is_finite() { result.is_zero() == @is_equal(other.neg()) }
 
-  if not (@is_ordinary() & other.is_ordinary()) { return add_special(self, other) }
-  round_sum(@is_sign_negative(), @unpack(), other)
-}
+  // With 32 spare bits, nothing falls off the smaller term unless it's too small to matter.
+  terms = aligned(Int(@significand) << 32, @binade, Int(other.significand) << 32, other.binade)
+  if sum_in_same_binade(terms) is some(sum) { return sum }
 
-pub fn Float40.sub(self, other: Float40) -> Float40 { @add(other.neg()) }
-
-// The sum, when at least one term is zero, infinite or a NaN.
-fn add_special(a: Float40, b: Float40) -> Float40 {
-  if a.is_nan() or b.is_nan() { return nan }
-  if a == b.neg() {
-    return if a.is_zero() { zero } else { nan }
+  // The sum carried, canceled or is a tie. Halving it makes room for a carry.
+  hint.cold_path()
+  half = ((terms.left >> 1) + (terms.right >> 1)) | ((terms.left | terms.right) & 1)
+  if half != 0 {
+    shift = spare_sign_bits(half)
+    if round_to_even(half <<% shift, terms.binade + 1 - shift) is some(sum) { return sum }
   }
 
-  if a.binade > b.binade { a } else { b }
+  general_add(self, other)
 }
 
-// Adds an ordinary number to an exact value of at most 62 bits.
-inline fn round_sum(is_negative: Bool, exact: Scaled, addend: Float40) -> Float40 {
-  // Both terms get 63 bits, which leaves room for a carry, and the last of those is always 0. So a
-  // shift by one place loses nothing, and terms that nearly cancel are subtracted exactly. After a
-  // longer shift at most one leading bit cancels, and the sticky bit stays far below the guard bit.
-  first = exact.widened_to(63)
-  second = addend.unpack().widened_to(63)
-  exponent = max(first.exponent, second.exponent)
-  left = shift_sticky(first.significand, exponent - first.exponent)
-  right = shift_sticky(second.significand, exponent - second.exponent)
+pub inline fn Float40.sub(self, other: Float40) -> Float40 { @add(other.neg()) }
 
-  are_opposed = is_negative != addend.is_sign_negative()
-  total = add_or_subtract(max(left, right), min(left, right), are_opposed)
-  if total == 0 { return zero }
-  round(addend.is_sign_negative() != (are_opposed & (left > right)), total, exponent)
-}
-
-pub fn Float40.mul(self, other: Float40) -> Float40 {
-  is_negative = @is_sign_negative() != other.is_sign_negative()
-  if not (@is_ordinary() & other.is_ordinary()) { return mul_special(is_negative, self, other) }
-
-  product = exact_product(self, other)
-  round(is_negative, product.significand, product.exponent)
-}
-
-// The product, when at least one factor is zero, infinite or a NaN.
-fn mul_special(is_negative: Bool, a: Float40, b: Float40) -> Float40 {
-  if a.is_finite() and b.is_finite() { return zero.negated_if(is_negative) }
-  if a.is_nan() or b.is_nan() or a.is_zero() or b.is_zero() { return nan }
-  infinity.negated_if(is_negative)
-}
-
-// The absolute value of a * b, which takes at most 62 bits.
-inline fn exact_product(a: Float40, b: Float40) -> Scaled {
-  x = a.unpack()
-  y = b.unpack()
-  Scaled { significand: x.significand * y.significand, exponent: x.exponent + y.exponent }
-}
-
-pub fn Float40.div(self, divisor: Float40) -> Float40 {
-  is_negative = @is_sign_negative() != divisor.is_sign_negative()
-  if not (@is_ordinary() & divisor.is_ordinary()) { return div_special(is_negative, self, divisor) }
-
-  // The quotient has 33 or 34 bits, so it includes the guard and round bits. The remainder gives
-  // the sticky bit.
-  top = @unpack().widened_to(64)
-  bottom = divisor.unpack()
-  quotient = top.significand / bottom.significand
-  is_inexact = top.significand % bottom.significand != 0
-  round(is_negative, (quotient << 1) | u64(is_inexact), top.exponent - bottom.exponent - 1)
-}
-
-// The quotient, when at least one operand is zero, infinite or a NaN.
-fn div_special(is_negative: Bool, a: Float40, b: Float40) -> Float40 {
-  if a.is_nan() or b.is_nan() or a.binade == b.binade { return nan }
-  (if a.binade < b.binade { zero } else { infinity }).negated_if(is_negative)
-}
-
-// self * factor + addend, rounded once.
-pub fn Float40.mul_add(self, factor: Float40, addend: Float40) -> Float40 {
-  if not (@is_ordinary() & factor.is_ordinary() & addend.is_ordinary()) {
-    return mul_add_special(self, factor, addend)
-  }
-
-  round_sum(@is_sign_negative() != factor.is_sign_negative(), exact_product(self, factor), addend)
-}
-
-// The same, when at least one operand is zero, infinite or a NaN.
-fn mul_add_special(a: Float40, b: Float40, addend: Float40) -> Float40 {
-  // Here the product is exact, so the addition is the only rounding.
-  if not (a.is_ordinary() and b.is_ordinary()) { return a.mul(b).add(addend) }
-
-  // Here it may not be. An addition would lose the sign of a product that rounds to zero, and make
-  // a NaN from one that overflows.
-  if addend.is_zero() { a.mul(b) } else if addend.is_nan() { nan } else { addend }
-}
-
-// The root of -0 is -0, and that of any number below zero is a NaN.
-pub fn Float40.sqrt(self) -> Float40 {
-  if not @is_ordinary() or @is_sign_negative() {
-    return if @is_zero() or self == infinity { self } else { nan }
-  }
-
-  // The shift makes the exponent even, so that it can be halved. The root then has 32 bits, which
-  // include the guard bit, and the remainder stands for all the bits after that.
-  Scaled { significand, exponent } = @unpack()
-  shift = 32 + (exponent & 1)
-  (root, remainder) = integer_root.root_and_remainder(significand << shift)
-  round(false, (root << 1) | u64(remainder != 0), ((exponent - shift) >> 1) - 1)
-}
-
-// a + b or a - b, without a branch. It subtracts by adding the two's complement.
-inline fn add_or_subtract(a: u64, b: u64, is_subtraction: Bool) -> u64 {
-  flip = u64(0) -% u64(is_subtraction)
-  a +% ((b ^ flip) -% flip)
+// Most sums stay in the binade of their larger term. Guessing so lets a chain of sums run ahead,
+// without waiting for each one's leading zeros to be counted.
+inline fn sum_in_same_binade(terms: Aligned) -> Float40? {
+  raised = try terms.left.checked_add(terms.right + half_step)
+  if half_step - (1 << 62) <= raised < half_step + (1 << 62) { return none }
+  truncate_unless_tied(raised, terms.binade)
 }

@@ -1,0 +1,64 @@
+// What the quick paths share. They work out an answer as a word, which is a signed Int with the
+// significand in its top half. Its bottom half is a guard bit, a round bit and 30 that are sticky.
+
+part of forty
+
+// The guard bit, which is worth half of the last place.
+const half_step = 1 << 31
+
+// Two terms, shifted so that both are in the larger one's binade. Each is rounded down.
+data Aligned { left: Int, right: Int, binade: Int }
+
+// No two binades are further apart than this, even if one is a product's.
+const widest_gap = 2 * infinite_binade - zero_binade
+
+// How far to shift each term, for each difference of binades, with the left one's count in the low
+// byte. One load takes the place of ten instructions, and ordinary numbers only touch a few cache
+// lines in the middle.
+const shifts_by_gap: List<u16> =
+  List.filled_by(2 * widest_gap + 1, at => shifts_for(at - widest_gap))
+
+// A shift of 63 leaves only the sign, as any longer one would.
+fn shifts_for(gap: Int) -> u16 { u16((-gap).clamp(0, 63) + (gap.clamp(0, 63) << 8)) }
+
+inline fn aligned(left: Int, left_binade: Int, right: Int, right_binade: Int) -> Aligned {
+  shifts = shifts_by_gap[widest_gap + left_binade - right_binade]
+  Aligned {
+    left: left >> Int(shifts & 63),
+    right: right >> Int((shifts >> 8) & 63),
+    binade: max(left_binade, right_binade),
+  }
+}
+
+// Whether a word's significand has all of its 31 bits.
+spec fn is_full(word: Int) -> Bool { word.abs() >= 1 << 62 }
+
+// How far a word that isn't zero can be shifted left without changing its sign.
+inline fn spare_sign_bits(word: Int) -> Int { (word ^ (word <<% 1)).leading_zeros() }
+
+// Rounds a word to the nearest significand, with ties to even. The addition carries into the top
+// half just if the guard bit is set, along with the round bit, a sticky bit or the last bit kept.
+inline fn round_to_even(word: Int, binade: Int) -> Float40? {
+  proved require is_full(word)
+
+  truncate(try word.checked_add(half_step - 1 + ((word >> 32) & 1)), binade)
+}
+
+// Finishes rounding a word that has had `half_step` added to it. That's right unless it was a tie,
+// whose round and sticky bits are all clear. Nothing has to wait for this test, as it would for the
+// last bit kept.
+inline fn truncate_unless_tied(raised: Int, binade: Int) -> Float40? {
+  proved require (raised >> 32).abs() >= hidden_bit
+
+  if u32.wrap(raised) == 0 { none } else { truncate(raised, binade) }
+}
+
+// The number whose significand is a word's top half. It's none if that isn't a normal number, or if
+// it's -2^31, which belongs in the next binade.
+inline fn truncate(word: Int, binade: Int) -> Float40? {
+  proved require (word >> 32).abs() >= hidden_bit
+
+  significand = word >> 32
+  if significand == i32.min_value() or not is_normal(binade) { return none }
+  Float40 { significand: i32(significand), binade: i32(binade) }
+}

@@ -30,5 +30,62 @@ pub inline fn Float40.sub(self, other: Float40) -> Float40 { @add(other.neg()) }
 inline fn sum_in_same_binade(terms: Aligned) -> Float40? {
   raised = try terms.left.checked_add(terms.right + half_step)
   if half_step - (1 << 62) <= raised < half_step + (1 << 62) { return none }
-  truncate_unless_tied(raised, terms.binade)
+
+  // This refuses a tie, and the word just below one, since a term of -0 is aligned to -1.
+  if u32.wrap(raised) +% 1 <= 1 { none } else { truncate(raised, terms.binade) }
+}
+
+pub inline fn Float40.mul(self, factor: Float40) -> Float40 {
+  // The product has 61 or 62 bits. One of them says which, so there's no need to count its zeros.
+  // That's quicker in a chain, and lets the compiler vectorize a caller's loop.
+  product = Int(@significand) * factor.significand
+  shortfall = 1 - (((product ^ (product * 2)) >> 62) & 1)
+  binade = product_binade(self, factor) + 1 - shortfall
+  if round_unless_tied((product * 2) <<% shortfall, binade) is some(answer) { return answer }
+
+  hint.cold_path()
+  general_mul(self, factor)
+}
+
+// The binade of a * b, if the product of their significands is under 2^61.
+inline fn product_binade(a: Float40, b: Float40) -> Int {
+  Int(a.binade) + b.binade + least_exponent + fraction_width
+}
+
+pub inline fn Float40.div(self, divisor: Float40) -> Float40 {
+  // The quotient has a guard bit, and maybe a round bit too.
+  spare_bits = 1 + Int(@magnitude() >= divisor.magnitude())
+  binade = Int(@binade) - divisor.binade - least_exponent - 32 + spare_bits
+
+  // The test of the divisor is for 0/0 and inf/inf, whose binades cancel.
+  if not (is_normal(binade) and is_normal(divisor.binade)) {
+    hint.cold_path()
+    return general_div(self, divisor)
+  }
+
+  // A normal quotient is never a tie, so if its guard bit is set, then so is a later one. Nor can
+  // it round up to the next binade. Flipping its bits negates it and rounds it down.
+  quotient = Int((u64(@magnitude()) << 32) / u64(divisor.magnitude()))
+  flip = (Int(@significand) ^ divisor.significand) >> 63
+  Float40 { significand: i32(((quotient ^ flip) + spare_bits) >> spare_bits), binade: i32(binade) }
+}
+
+// self * factor + addend, rounded once.
+pub inline fn Float40.mul_add(self, factor: Float40, addend: Float40) -> Float40 {
+  // What falls off the smaller term is less than the word's last bit, so it could only break a tie.
+  product = Int(@significand) * factor.significand
+  zeros = spare_sign_bits(product)
+  binade = product_binade(self, factor) + 2 - zeros
+  terms = aligned(product <<% zeros, binade, Int(addend.significand) << 32, addend.binade)
+  if sum_in_same_binade(terms) is some(sum) { return sum }
+
+  // That still holds after some bits cancel, as long as the last bit stays below the guard bit.
+  hint.cold_path()
+  half = (terms.left >> 1) + (terms.right >> 1)
+  shift = spare_sign_bits(half)
+  if shift < 32 and not addend.is_zero() {
+    if round_unless_tied(half <<% shift, terms.binade + 1 - shift) is some(sum) { return sum }
+  }
+
+  general_mul_add(self, factor, addend)
 }

@@ -36,11 +36,12 @@ inline fn round_sum(is_negative: Bool, exact: Scaled, addend: Float40) -> Float4
   round(addend.is_sign_negative() != (are_opposed & (left > right)), total, exponent)
 }
 
-pub fn Float40.mul(self, other: Float40) -> Float40 {
-  is_negative = @is_sign_negative() != other.is_sign_negative()
-  if not (@is_ordinary() & other.is_ordinary()) { return mul_special(is_negative, self, other) }
+fn general_mul(a: Float40, b: Float40) -> Float40 {
+  hint.no_inline()
+  is_negative = a.is_sign_negative() != b.is_sign_negative()
+  if not (a.is_ordinary() & b.is_ordinary()) { return mul_special(is_negative, a, b) }
 
-  product = exact_product(self, other)
+  product = exact_product(a, b)
   round(is_negative, product.significand, product.exponent)
 }
 
@@ -58,14 +59,15 @@ inline fn exact_product(a: Float40, b: Float40) -> Scaled {
   Scaled { significand: x.significand * y.significand, exponent: x.exponent + y.exponent }
 }
 
-pub fn Float40.div(self, divisor: Float40) -> Float40 {
-  is_negative = @is_sign_negative() != divisor.is_sign_negative()
-  if not (@is_ordinary() & divisor.is_ordinary()) { return div_special(is_negative, self, divisor) }
+fn general_div(a: Float40, b: Float40) -> Float40 {
+  hint.no_inline()
+  is_negative = a.is_sign_negative() != b.is_sign_negative()
+  if not (a.is_ordinary() & b.is_ordinary()) { return div_special(is_negative, a, b) }
 
   // The quotient has 33 or 34 bits, so it includes the guard and round bits. The remainder gives
   // the sticky bit.
-  top = @unpack().widened_to(64)
-  bottom = divisor.unpack()
+  top = a.unpack().widened_to(64)
+  bottom = b.unpack()
   quotient = top.significand / bottom.significand
   is_inexact = top.significand % bottom.significand != 0
   round(is_negative, (quotient << 1) | u64(is_inexact), top.exponent - bottom.exponent - 1)
@@ -77,23 +79,23 @@ fn div_special(is_negative: Bool, a: Float40, b: Float40) -> Float40 {
   (if a.binade < b.binade { zero } else { infinity }).negated_if(is_negative)
 }
 
-// self * factor + addend, rounded once.
-pub fn Float40.mul_add(self, factor: Float40, addend: Float40) -> Float40 {
-  if not (@is_ordinary() & factor.is_ordinary() & addend.is_ordinary()) {
-    return mul_add_special(self, factor, addend)
+fn general_mul_add(a: Float40, b: Float40, addend: Float40) -> Float40 {
+  hint.no_inline()
+  if not (a.is_ordinary() & b.is_ordinary() & addend.is_ordinary()) {
+    return mul_add_special(a, b, addend)
   }
 
-  round_sum(@is_sign_negative() != factor.is_sign_negative(), exact_product(self, factor), addend)
+  round_sum(a.is_sign_negative() != b.is_sign_negative(), exact_product(a, b), addend)
 }
 
 // The same, when at least one operand is zero, infinite or a NaN.
 fn mul_add_special(a: Float40, b: Float40, addend: Float40) -> Float40 {
   // Here the product is exact, so the addition is the only rounding.
-  if not (a.is_ordinary() and b.is_ordinary()) { return a.mul(b).add(addend) }
+  if not (a.is_ordinary() and b.is_ordinary()) { return general_add(general_mul(a, b), addend) }
 
   // Here it may not be. An addition would lose the sign of a product that rounds to zero, and make
   // a NaN from one that overflows.
-  if addend.is_zero() { a.mul(b) } else if addend.is_nan() { nan } else { addend }
+  if addend.is_zero() { general_mul(a, b) } else if addend.is_nan() { nan } else { addend }
 }
 
 // The root of -0 is -0, and that of any number below zero is a NaN.

@@ -44,12 +44,12 @@ inline fn round_to_even(word: Int, binade: Int) -> Float40? {
   truncate(try word.checked_add(half_step - 1 + ((word >> 32) & 1)), binade)
 }
 
-// Finishes rounding a word that has had `half_step` added to it. That's right unless it was a tie,
-// whose round and sticky bits are all clear. Nothing has to wait for this test, as it would for the
-// last bit kept.
-inline fn truncate_unless_tied(raised: Int, binade: Int) -> Float40? {
-  proved require (raised >> 32).abs() >= hidden_bit
+// The same, but it's none for a tie, which has its guard bit set and the round and sticky bits
+// clear. The next operation needn't wait for that test, as it would for the last bit kept.
+inline fn round_unless_tied(word: Int, binade: Int) -> Float40? {
+  proved require is_full(word)
 
+  raised = try word.checked_add(half_step)
   if u32.wrap(raised) == 0 { none } else { truncate(raised, binade) }
 }
 

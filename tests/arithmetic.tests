@@ -60,6 +60,7 @@ test fused {
   0x3f_bfff_ffff, 0x3f_bfff_ffff, 0xbf_c000_0000 => "-0x1p-30"  // A 62-bit product is shifted once.
   0x3f_c000_0001, 0x3f_e000_0000, 0x80_0000_0001 => "0x1.80000004p+0"  // The addend breaks a tie.
   0x3f_c000_0003, 0x3f_e000_0000, 0x00_0000_0001 => "0x1.80000014p+0"
+  0x3f_c000_0001, 0x3f_e000_0000, 0x80_0000_0000 => "0x1.80000008p+0"  // But -0 doesn't.
   0x40_0000_0000, 0x40_2000_0000, 0xc0_6000_0000 => "0x0p+0"
   0x7f_8000_0000, 0x40_0000_0000, 0xff_bfff_ffff => "0x1p+225"  // The product alone would overflow.
   0x7f_8000_0000, 0x40_0000_0000, 0xff_c000_0000 => "-inf"

@@ -18,10 +18,9 @@ part src/rounding
 part src/words
 part src/integers
 part src/arithmetic
-part src/general
+part src/general, src/roots
 
 import hint
-import ./src/integer_root
 
 const fraction_width = 30
 const bias = 255

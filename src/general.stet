@@ -98,20 +98,6 @@ fn mul_add_special(a: Float40, b: Float40, addend: Float40) -> Float40 {
   if addend.is_zero() { general_mul(a, b) } else if addend.is_nan() { nan } else { addend }
 }
 
-// The root of -0 is -0, and that of any number below zero is a NaN.
-pub fn Float40.sqrt(self) -> Float40 {
-  if not @is_ordinary() or @is_sign_negative() {
-    return if @is_zero() or self == infinity { self } else { nan }
-  }
-
-  // The shift makes the exponent even, so that it can be halved. The root then has 32 bits, which
-  // include the guard bit, and the remainder stands for all the bits after that.
-  Scaled { significand, exponent } = @unpack()
-  shift = 32 + (exponent & 1)
-  (root, remainder) = integer_root.root_and_remainder(significand << shift)
-  round(false, (root << 1) | u64(remainder != 0), ((exponent - shift) >> 1) - 1)
-}
-
 // a + b or a - b, without a branch. It subtracts by adding the two's complement.
 inline fn add_or_subtract(a: u64, b: u64, is_subtraction: Bool) -> u64 {
   flip = u64(0) -% u64(is_subtraction)

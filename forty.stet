@@ -76,18 +76,22 @@ pub const smallest_normal: Float40 = Float40 { significand: hidden_bit, binade: 
 // The smallest number above zero, which is 2^-284.
 pub const smallest: Float40 = Float40 { significand: hidden_bit, binade: -fraction_width }
 
-pub fn Float40.is_zero(self) -> Bool { @binade == zero_binade }
-pub fn Float40.is_subnormal(self) -> Bool { zero_binade < @binade < 0 }
-pub fn Float40.is_finite(self) -> Bool { @binade != infinite_binade }
-pub fn Float40.is_infinite(self) -> Bool { not @is_finite() and @magnitude() == hidden_bit }
-pub fn Float40.is_nan(self) -> Bool { not @is_finite() and @magnitude() != hidden_bit }
+pub inline fn Float40.is_zero(self) -> Bool { @binade == zero_binade }
+pub inline fn Float40.is_subnormal(self) -> Bool { zero_binade < @binade < 0 }
+pub inline fn Float40.is_finite(self) -> Bool { @binade != infinite_binade }
+pub inline fn Float40.is_infinite(self) -> Bool { not @is_finite() and @magnitude() == hidden_bit }
+pub inline fn Float40.is_nan(self) -> Bool { not @is_finite() and @magnitude() != hidden_bit }
 
 // Whether the sign bit is set, as it also is in -0.
-pub fn Float40.is_sign_negative(self) -> Bool { @significand < 0 }
+pub inline fn Float40.is_sign_negative(self) -> Bool { @significand < 0 }
 
-pub fn Float40.neg(self) -> Float40 { Float40 { significand: -@significand, binade: @binade } }
+pub inline fn Float40.neg(self) -> Float40 {
+  Float40 { significand: -@significand, binade: @binade }
+}
 
-pub fn Float40.abs(self) -> Float40 { Float40 { significand: i32(@magnitude()), binade: @binade } }
+pub inline fn Float40.abs(self) -> Float40 {
+  Float40 { significand: i32(@magnitude()), binade: @binade }
+}
 
 // The significand without its sign.
 inline fn Float40.magnitude(self) -> Int { Int(@significand).abs() }

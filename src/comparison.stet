@@ -4,19 +4,35 @@ part of forty
 
 pub type Comparison = less | equal | greater | unordered
 
-pub fn Float40.compare(self, other: Float40) -> Comparison {
-  if @is_nan() or other.is_nan() { return :unordered }
-  difference = @rank() - other.rank()
-  if difference < 0 { :less } else if difference == 0 { :equal } else { :greater }
+pub inline fn Float40.compare(self, other: Float40) -> Comparison {
+  (left, right) = stand_ins(self, other) else return :unordered
+  if left < right { :less } else if left == right { :equal } else { :greater }
 }
 
 // These three are false if either number is a NaN.
-pub fn Float40.is_equal(self, other: Float40) -> Bool { @compare(other) is :equal }
-pub fn Float40.is_less(self, other: Float40) -> Bool { @compare(other) is :less }
-pub fn Float40.is_at_most(self, other: Float40) -> Bool { @compare(other) is :less | :equal }
+pub inline fn Float40.is_equal(self, other: Float40) -> Bool {
+  stand_ins(self, other) is some((left, right)) and left == right
+}
 
-// An integer that's in the same order as the numbers are, and is 0 for both zeros.
-inline fn Float40.rank(self) -> Int {
-  steps = (Int(@binade) - zero_binade - 1) << fraction_width
-  @significand + if @is_sign_negative() { -steps } else { steps }
+pub inline fn Float40.is_less(self, other: Float40) -> Bool {
+  stand_ins(self, other) is some((left, right)) and left < right
+}
+
+pub inline fn Float40.is_at_most(self, other: Float40) -> Bool {
+  stand_ins(self, other) is some((left, right)) and left <= right
+}
+
+// Two integers that compare as a and b do, or none if either is a NaN.
+inline fn stand_ins(a: Float40, b: Float40) -> (i32, i32)? {
+  if not (zero_binade < max(a.binade, b.binade) < infinite_binade) {
+    hint.cold_path()
+    if a.is_nan() or b.is_nan() { return none }
+    if a.is_zero() and b.is_zero() { return (0, 0) }
+  }
+
+  // Beside a number in a higher binade, the other might as well be zero.
+  (
+    if a.binade >= b.binade { a.significand } else { 0 },
+    if b.binade >= a.binade { b.significand } else { 0 },
+  )
 }

@@ -98,6 +98,13 @@ fn mul_add_special(a: Float40, b: Float40, addend: Float40) -> Float40 {
   if addend.is_zero() { general_mul(a, b) } else if addend.is_nan() { nan } else { addend }
 }
 
+fn general_from_int(n: Int) -> Float40 {
+  require n != 0
+
+  hint.no_inline()
+  round(n < 0, u64(i128(n).abs()), 0)
+}
+
 // a + b or a - b, without a branch. It subtracts by adding the two's complement.
 inline fn add_or_subtract(a: u64, b: u64, is_subtraction: Bool) -> u64 {
   flip = u64(0) -% u64(is_subtraction)

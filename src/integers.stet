@@ -2,33 +2,49 @@
 
 part of forty
 
+// The binade in which a significand counts ones. Above it, every number is an integer.
+const unit_binade = -least_exponent
+
 // The nearest number to n, with ties to even. It's exact from -2^31 to 2^31.
-pub fn from_int(n: Int) -> Float40 {
+pub inline fn from_int(n: Int) -> Float40 {
+  // An integer of up to 31 bits needs no rounding.
+  zeros = u64(i128(n).abs()).leading_zeros()
+  if 33 <= zeros < 64 {
+    return Float40 { significand: i32(n <<% (zeros - 33)), binade: i32(unit_binade + 33 - zeros) }
+  }
+
   if n == 0 { return zero }
-  round(n < 0, u64(i128(n).abs()), 0)
+  shift = spare_sign_bits(n)
+  if round_to_even(n <<% shift, unit_binade + 32 - shift) is some(answer) { return answer }
+
+  hint.cold_path()
+  general_from_int(n)
 }
 
 // Drops the fraction, so -2.9 gives -2. It's none for a NaN, or if the answer doesn't fit an Int.
-pub fn Float40.to_int(self) -> Int? { Int.of(@with_sign((try @quarters()) >> 2)) }
+pub inline fn Float40.to_int(self) -> Int? {
+  if @binade > unit_binade { return @large_to_int() }
+
+  // A shift rounds down. Taking 1 off before it and adding 1 after makes it round up instead.
+  sign = @significand >> 31
+  Int(((@significand + sign) >> min(unit_binade - Int(@binade), 31)) - sign)
+}
 
 // The nearest integer, with ties to even, so 2.5 gives 2 and 3.5 gives 4. It's none for a NaN, or
 // if the answer doesn't fit an Int.
-pub fn Float40.round_to_int(self) -> Int? {
-  quarters = try @quarters()
-  whole = quarters >> 2
-  guard_bit = (quarters >> 1) & 1
-  Int.of(@with_sign(whole + (guard_bit & (quarters | whole))))
+pub inline fn Float40.round_to_int(self) -> Int? {
+  if @binade > unit_binade { return @large_to_int() }
+
+  // Bits only fall off the word if the number is under a quarter.
+  word = (Int(@significand) << 32) >> min(unit_binade - Int(@binade), 63)
+  (word + increment_to_even(word)) >> 32
 }
 
-// The absolute value times 4, so that it ends in a guard bit and a sticky bit. It's none from 2^64
-// up, and for a NaN.
-inline fn Float40.quarters(self) -> i128? {
-  Scaled { significand, exponent } = @unpack()
-  if exponent > 33 { return none }
-  if exponent >= 0 { return i128(significand << exponent) * 4 }
-  i128(shift_sticky(significand << 2, -exponent))
-}
+inline fn Float40.large_to_int(self) -> Int? {
+  require @binade > unit_binade
 
-inline fn Float40.with_sign(self, n: i128) -> i128 {
-  if @is_sign_negative() { -n } else { n }
+  hint.cold_path()
+  shift = Int(@binade) - unit_binade
+  if shift <= 32 { return Int(@significand) << shift }
+  if shift == 33 and @significand == -hidden_bit { Int.min_value() } else { none }
 }

@@ -36,12 +36,15 @@ spec fn is_full(word: Int) -> Bool { word.abs() >= 1 << 62 }
 // How far a word that isn't zero can be shifted left without changing its sign.
 inline fn spare_sign_bits(word: Int) -> Int { (word ^ (word <<% 1)).leading_zeros() }
 
-// Rounds a word to the nearest significand, with ties to even. The addition carries into the top
-// half just if the guard bit is set, along with the round bit, a sticky bit or the last bit kept.
+// What to add to a word to round its top half to the nearest, with ties to even. That carries just
+// if the guard bit is set, along with the round bit, a sticky bit or the last bit kept.
+inline fn increment_to_even(word: Int) -> Int { half_step - 1 + ((word >> 32) & 1) }
+
+// Rounds a word to the nearest number. It's none if that isn't a normal number in the same binade.
 inline fn round_to_even(word: Int, binade: Int) -> Float40? {
   proved require is_full(word)
 
-  truncate(try word.checked_add(half_step - 1 + ((word >> 32) & 1)), binade)
+  truncate(try word.checked_add(increment_to_even(word)), binade)
 }
 
 // The same, but it's none for a tie, which has its guard bit set and the round and sticky bits

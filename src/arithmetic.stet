@@ -12,7 +12,7 @@ pub inline fn Float40.add(self, other: Float40) -> Float40 {
   terms = aligned(Int(@significand) << 32, @binade, Int(other.significand) << 32, other.binade)
   if sum_in_same_binade(terms) is some(sum) { return sum }
 
-  // The sum carried, canceled or is a tie. Halving it makes room for a carry.
+  // The sum may carry, cancel or be a tie. Halving it makes room for a carry.
   hint.cold_path()
   half = ((terms.left >> 1) + (terms.right >> 1)) | ((terms.left | terms.right) & 1)
   if half != 0 {
@@ -28,6 +28,9 @@ pub inline fn Float40.sub(self, other: Float40) -> Float40 { @add(other.neg()) }
 // Most sums stay in the binade of their larger term. Guessing so lets a chain of sums run ahead,
 // without waiting for each one's leading zeros to be counted.
 inline fn sum_in_same_binade(terms: Aligned) -> Float40? {
+  // Terms of about the same size leave it too often for the tests below to be predicted.
+  if -2 <= terms.gap <= 2 { return none }
+
   raised = try terms.left.checked_add(terms.right + half_step)
   if half_step - (1 << 62) <= raised < half_step + (1 << 62) { return none }
 

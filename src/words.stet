@@ -6,8 +6,9 @@ part of forty
 // The guard bit, which is worth half of the last place.
 const half_step = 1 << 31
 
-// Two terms, shifted so that both are in the larger one's binade. Each is rounded down.
-data Aligned { left: Int, right: Int, binade: Int }
+// Two terms, shifted so that both are in the larger one's binade. Each is rounded down. The gap is
+// how many binades the left one was above the right.
+data Aligned { left: Int, right: Int, binade: Int, gap: Int }
 
 // No two binades are further apart than this, even if one is a product's.
 const widest_gap = 2 * infinite_binade - zero_binade
@@ -22,11 +23,13 @@ const shifts_by_gap: List<u16> =
 fn shifts_for(gap: Int) -> u16 { u16((-gap).clamp(0, 63) + (gap.clamp(0, 63) << 8)) }
 
 inline fn aligned(left: Int, left_binade: Int, right: Int, right_binade: Int) -> Aligned {
-  shifts = shifts_by_gap[widest_gap + left_binade - right_binade]
+  gap = left_binade - right_binade
+  shifts = shifts_by_gap[widest_gap + gap]
   Aligned {
     left: left >> Int(shifts & 63),
     right: right >> Int((shifts >> 8) & 63),
     binade: max(left_binade, right_binade),
+    gap,
   }
 }
 

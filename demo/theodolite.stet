@@ -34,29 +34,34 @@ pub fn locate(sightings: [Sighting]) -> Fix {
 }
 
 // The two sightings that `locate` uses.
-pub fn best_pair(sightings: [Sighting]) -> (Sighting, Sighting) {
+pub inline fn best_pair(sightings: [Sighting]) -> (Sighting, Sighting) {
   require sightings.size >= 2
 
-  var first = sightings[0], second = sightings[1]
-  for at, a in sightings {
-    for b in sightings[at + 1..] {
-      if skew(a, b) < skew(first, second) { (first, second) = (a, b) }
+  var first = 0, second = 1, least_skew = Int.max_value()
+  for a in 0..sightings.size {
+    for b in a + 1..sightings.size {
+      candidate = skew(sightings[a].bearing, sightings[b].bearing)
+      if candidate < least_skew { (first, second, least_skew) = (a, b, candidate) }
     }
   }
 
   // A steep sight would magnify any error in the distance, so the flatter one gives the height.
-  if second.elevation.abs() < first.elevation.abs() { (second, first) } else { (first, second) }
+  if sightings[second].elevation.abs() < sightings[first].elevation.abs() {
+    (first, second) = (second, first)
+  }
+
+  (sightings[first], sightings[second])
 }
 
 // How far two bearings are from crossing at a right angle.
-fn skew(a: Sighting, b: Sighting) -> Int {
-  ((a.bearing - b.bearing).floor_mod(2 * quarter_turn) - quarter_turn).abs()
+inline fn skew(a: Angle, b: Angle) -> Int {
+  (((a - b).abs() - 2 * quarter_turn).abs() - quarter_turn).abs()
 }
 
 // Finds where two bearings cross, by the law of sines. The height comes from the first sighting.
-pub fn triangulate(first: Sighting, second: Sighting) -> Fix {
+pub simd fn triangulate(first: Sighting, second: Sighting) -> Fix {
   // The bearings are subtracted as integers, so even a thin triangle's apex is exact.
-  (apex_sine, _) = trig.sin_cos(trig.wrapped(first.bearing - second.bearing))
+  apex_sine = trig.sin(trig.wrapped(first.bearing - second.bearing))
   if apex_sine.is_zero() { fail NoFix.parallel_bearings }
 
   baseline_east = second.station.east.sub(first.station.east)
@@ -82,6 +87,6 @@ pub fn triangulate(first: Sighting, second: Sighting) -> Fix {
 }
 
 // The cross product of two vectors on the ground.
-fn cross(a_east: Float40, a_north: Float40, b_east: Float40, b_north: Float40) -> Float40 {
+inline fn cross(a_east: Float40, a_north: Float40, b_east: Float40, b_north: Float40) -> Float40 {
   a_east.mul_add(b_north, a_north.mul(b_east).neg())
 }

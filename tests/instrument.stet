@@ -1,0 +1,56 @@
+// Compares the instrument with its plain version, bit for bit.
+
+import forty { Float40 }
+import random { Rng }
+import ../demo/survey
+import ../demo/theodolite { Fix, Point, Sighting }
+import ../demo/trig { Angle, full_turn, quarter_turn }
+import ./plain_theodolite as plain
+import ./samples
+
+pub fn angle_agrees(angle: Angle) -> Bool {
+  (sine, cosine) = trig.sin_cos(angle)
+  (plain_sine, plain_cosine) = plain.sin_cos(angle)
+  sine.bits() == plain_sine.bits()
+    and cosine.bits() == plain_cosine.bits()
+    and trig.sin(angle).bits() == plain_sine.bits()
+}
+
+// Tries a landmark of the survey, and then some sightings that no survey would give.
+pub fn fixes_agree(edit rng: Rng) -> Bool {
+  real = survey.sightings_of(survey.random_landmark(edit rng))
+  made_up = List.filled_by(rng.between(2, 5), _ => any_sighting(edit rng))
+  fix_agrees(real) and fix_agrees(made_up)
+}
+
+fn fix_agrees(sightings: [Sighting]) -> Bool {
+  tuned = described(theodolite.locate(sightings)) catch reason { "{reason}" }
+  untuned = described(plain.locate(sightings)) catch reason { "{reason}" }
+  tuned == untuned
+}
+
+fn described(fix: Fix) -> Text {
+  "{[fix.position.east, fix.position.north, fix.position.height, fix.range].map(x => x.bits())}"
+}
+
+fn any_sighting(edit rng: Rng) -> Sighting {
+  station = Point {
+    east: coordinate(edit rng),
+    north: coordinate(edit rng),
+    height: coordinate(edit rng),
+  }
+
+  // Round angles make pairs that cross equally squarely, and sights that are equally flat.
+  step = if rng.below(2) == 0 { 1 } else { quarter_turn / 2 }
+  steepest = (quarter_turn - 1) / step
+  Sighting {
+    station,
+    bearing: rng.below(full_turn / step) * step,
+    elevation: rng.between(-steepest, steepest) * step,
+  }
+}
+
+fn coordinate(edit rng: Rng) -> Float40 {
+  if rng.below(4) == 0 { return forty.from_bits(u64(samples.number(edit rng))) }
+  forty.from_int(rng.between(-5000, 5000))
+}

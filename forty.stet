@@ -18,7 +18,7 @@ part src/rounding
 part src/words
 part src/integers
 part src/arithmetic
-part src/general, src/roots
+part src/general, src/roots, src/polynomial
 
 import hint
 
@@ -39,12 +39,11 @@ const top_binade = 509
 const zero_binade = -320
 const infinite_binade = 1100
 
+type Binade = i32 where zero_binade <= it <= infinite_binade
+
 // A finite number other than zero is significand * 2^(binade + least_exponent). The fields are
 // private so that other packages can't use ==, which would tell 0 from -0.
-pub type Float40 {
-  significand: i32 where it > i32.min_value(),
-  binade: i32 where zero_binade <= it <= infinite_binade,
-}
+pub type Float40 { significand: i32 where it > i32.min_value(), binade: Binade }
   tested claim is_well_formed(@significand, @binade)
 
 // Each encoding is held in just one way. Every significand has 31 bits and a sign, so a subnormal's

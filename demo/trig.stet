@@ -1,6 +1,7 @@
 // Sines and cosines in 40-bit arithmetic, from polynomials.
 
-import forty { Float40 }
+import arrays
+import forty { Float40, Polynomial }
 
 // The instrument's circles read to a tenth of an arcsecond.
 pub const full_turn = 12_960_000
@@ -16,12 +17,14 @@ const radians_per_count: Float40 = forty.from_int(2_235_808_474_715).div(forty.f
 
 // Taylor's series in the square of the angle, highest power first. The sine's is for what follows
 // its first term. Up to 45 degrees, what they leave out is under a fiftieth of the last place.
-const sine_terms: List<Float40> = reciprocals([-39_916_800, 362_880, -5_040, 120, -6])
-const cosine_terms: List<Float40> = reciprocals([479_001_600, -3_628_800, 40_320, -720, 24, -2, 1])
+const sine_series: Polynomial<4> = series(-39_916_800, [362_880, -5_040, 120, -6])
+const cosine_series: Polynomial<6> = series(479_001_600, [-3_628_800, 40_320, -720, 24, -2, 1])
 
-fn reciprocals(factorials: [Int]) -> List<Float40> {
-  factorials.map(n => forty.one.div(forty.from_int(n)))
+fn series<n>(leading: Int, factorials: [Int; n]) -> Polynomial<n> {
+  Polynomial.new(reciprocal(leading), arrays.map(factorials, reciprocal))
 }
+
+fn reciprocal(n: Int) -> Float40 { forty.one.div(forty.from_int(n)) }
 
 pub inline fn sin_cos(angle: Angle) -> (Float40, Float40) {
   near = reduced(angle)
@@ -52,16 +55,7 @@ inline fn reduced(angle: Angle) -> Reduced {
 }
 
 inline fn Reduced.sine(self) -> Float40 {
-  @radians.mul(@square).mul_add(polynomial(sine_terms, @square), @radians)
+  @radians.mul(@square).mul_add(sine_series.at(@square), @radians)
 }
 
-inline fn Reduced.cosine(self) -> Float40 { polynomial(cosine_terms, @square) }
-
-// Horner's rule, with one rounding for each term.
-inline fn polynomial(terms: [Float40], x: Float40) -> Float40 {
-  require terms.size > 0
-
-  var total = terms[0]
-  for term in terms[1..] { total = total.mul_add(x, term) }
-  total
-}
+inline fn Reduced.cosine(self) -> Float40 { cosine_series.at(@square) }

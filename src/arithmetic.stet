@@ -33,26 +33,24 @@ inline fn sum_in_same_binade(terms: Aligned) -> Float40? {
 
   raised = try terms.left.checked_add(terms.right + half_step)
   if half_step - (1 << 62) <= raised < half_step + (1 << 62) { return none }
-
-  // This refuses a tie, and the word just below one, since a term of -0 is aligned to -1.
-  if u32.wrap(raised) +% 1 <= 1 { none } else { truncate(raised, terms.binade) }
+  if may_be_tie(raised) { none } else { truncate(raised, terms.binade) }
 }
 
 pub inline fn Float40.mul(self, factor: Float40) -> Float40 {
-  // The product has 61 or 62 bits. One of them says which, so there's no need to count its zeros.
-  // That's quicker in a chain, and lets the compiler vectorize a caller's loop.
+  // The product has 61 or 62 bits. A comparison says which sooner than a count of its
+  // zeros would, and lets the compiler vectorize a caller's loop.
   product = Int(@significand) * factor.significand
-  shortfall = 1 - (((product ^ (product * 2)) >> 62) & 1)
-  binade = product_binade(self, factor) + 1 - shortfall
+  shortfall = Int(u64.wrap(product + (1 << 61)) < 1 << 62)
+  binade = product_binade(self, factor) - shortfall
   if round_unless_tied((product * 2) <<% shortfall, binade) is some(answer) { return answer }
 
   hint.cold_path()
   general_mul(self, factor)
 }
 
-// The binade of a * b, if the product of their significands is under 2^61.
+// The binade of a * b, if the product of their significands has all 62 bits.
 inline fn product_binade(a: Float40, b: Float40) -> Int {
-  Int(a.binade) + b.binade + least_exponent + fraction_width
+  Int(a.binade) + b.binade + least_exponent + 31
 }
 
 pub inline fn Float40.div(self, divisor: Float40) -> Float40 {
@@ -75,20 +73,20 @@ pub inline fn Float40.div(self, divisor: Float40) -> Float40 {
 
 // self * factor + addend, rounded once.
 pub inline fn Float40.mul_add(self, factor: Float40, addend: Float40) -> Float40 {
-  // What falls off the smaller term is less than the word's last bit, so it could only break a tie.
+  // Each term has at most 62 bits, which leaves room for a carry. Either may be the larger, so no
+  // guess at the answer's binade would pay.
   product = Int(@significand) * factor.significand
-  zeros = spare_sign_bits(product)
-  binade = product_binade(self, factor) + 2 - zeros
-  terms = aligned(product <<% zeros, binade, Int(addend.significand) << 32, addend.binade)
-  if sum_in_same_binade(terms) is some(sum) { return sum }
+  terms =
+    aligned(product, product_binade(self, factor), Int(addend.significand) << 31, addend.binade)
+  sum = terms.left + terms.right
+  shift = spare_sign_bits(sum)
 
-  // That still holds after some bits cancel, as long as the last bit stays below the guard bit.
-  hint.cold_path()
-  half = (terms.left >> 1) + (terms.right >> 1)
-  shift = spare_sign_bits(half)
-  if shift < 32 and not addend.is_zero() {
-    if round_unless_tied(half <<% shift, terms.binade + 1 - shift) is some(sum) { return sum }
+  // What fell off the smaller term is less than the sum's last bit. Unless so much has canceled
+  // that this is above the guard bit, it could only break a tie.
+  if shift < 32 and round_unless_tied(sum <<% shift, terms.binade + 1 - shift) is some(answer) {
+    return answer
   }
 
+  hint.cold_path()
   general_mul_add(self, factor, addend)
 }

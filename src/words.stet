@@ -56,8 +56,12 @@ inline fn round_unless_tied(word: Int, binade: Int) -> Float40? {
   proved require is_full(word)
 
   raised = try word.checked_add(half_step)
-  if u32.wrap(raised) == 0 { none } else { truncate(raised, binade) }
+  if may_be_tie(raised) { none } else { truncate(raised, binade) }
 }
+
+// Whether a word was a tie before `half_step` was added to it, or up to 8 below one. That margin is
+// for an addend of -0, which is aligned to -1 and may then be shifted left three places.
+inline fn may_be_tie(raised: Int) -> Bool { u32.wrap(raised) +% 8 <= 8 }
 
 // The number whose significand is a word's top half. It's none if that isn't a normal number, or if
 // it's -2^31, which belongs in the next binade.

@@ -20,6 +20,7 @@ part src/integers
 part src/arithmetic
 part src/general, src/roots, src/polynomial
 
+import arrays
 import hint
 
 const fraction_width = 30

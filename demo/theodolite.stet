@@ -60,21 +60,25 @@ inline fn skew(a: Angle, b: Angle) -> Int {
 
 // Finds where two bearings cross, by the law of sines. The height comes from the first sighting.
 pub simd fn triangulate(first: Sighting, second: Sighting) -> Fix {
-  // The bearings are subtracted as integers, so even a thin triangle's apex is exact.
-  apex_sine = trig.sin(trig.wrapped(first.bearing - second.bearing))
-  if apex_sine.is_zero() { fail NoFix.parallel_bearings }
-
   baseline_east = second.station.east.sub(first.station.east)
   baseline_north = second.station.north.sub(first.station.north)
-  (first_sine, first_cosine) = trig.sin_cos(first.bearing)
-  (second_sine, second_cosine) = trig.sin_cos(second.bearing)
+
+  // The bearings are subtracted as integers, so even a thin triangle's apex is exact.
+  [(first_sine, first_cosine), (second_sine, second_cosine), (sine, cosine), (apex_sine, _)] =
+    trig.sin_cos_each([
+      first.bearing,
+      second.bearing,
+      first.elevation,
+      first.bearing - second.bearing,
+    ])
+  if apex_sine.is_zero() { fail NoFix.parallel_bearings }
+
   distance = cross(baseline_east, baseline_north, second_sine, second_cosine).div(apex_sine)
   other_distance = cross(baseline_east, baseline_north, first_sine, first_cosine).div(apex_sine)
   if not (forty.zero.is_less(distance) and forty.zero.is_less(other_distance)) {
     fail NoFix.diverging_bearings
   }
 
-  (sine, cosine) = trig.sin_cos(trig.wrapped(first.elevation))
   rise = distance.mul(sine).div(cosine)
   Fix {
     position: Point {

@@ -9,6 +9,9 @@ pub const quarter_turn = full_turn / 4
 
 pub type Angle = Int where 0 <= it < full_turn
 
+// An angle that may be negative, such as an elevation or a difference of bearings.
+pub type SignedAngle = Int where -full_turn < it < full_turn
+
 // Brings any count of tenths of an arcsecond onto the circle.
 pub fn wrapped(count: Int) -> Angle { count.floor_mod(full_turn) }
 
@@ -26,36 +29,37 @@ fn series<n>(leading: Int, factorials: [Int; n]) -> Polynomial<n> {
 
 fn reciprocal(n: Int) -> Float40 { forty.one.div(forty.from_int(n)) }
 
-pub inline fn sin_cos(angle: Angle) -> (Float40, Float40) {
-  near = reduced(angle)
-  sine = near.sine()
-  cosine = near.cosine()
+pub fn sin_cos(angle: SignedAngle) -> (Float40, Float40) { sin_cos_each([angle])[0] }
 
-  // Each quarter turn moves both one place along. A branch on that couldn't be predicted.
+// The sines and cosines of a few angles. Each stage is done for all of them before the next, since
+// the steps for one angle have to wait for each other.
+pub inline fn sin_cos_each<n>(angles: [SignedAngle; n]) -> [(Float40, Float40); n] {
+  // An angle is reduced while it's still an integer, so no precision is lost near a multiple of 90
+  // degrees.
+  var quarters = [0; n], radians = [forty.zero; n], squares = [forty.zero; n]
+  for k in 0..n {
+    positive = angles[k] + full_turn
+    quarters[k] = (positive + quarter_turn / 2) / quarter_turn
+    radians[k] = forty.from_int(positive - quarters[k] * quarter_turn)
+  }
+
+  for k in 0..n { radians[k] = radians[k].mul(radians_per_count) }
+  for k in 0..n { squares[k] = radians[k].mul(radians[k]) }
+  sine_tails = sine_series.at_each(squares)
+  cosines = cosine_series.at_each(squares)
+
+  var cubes = [forty.zero; n], answers = [(forty.zero, forty.zero); n]
+  for k in 0..n { cubes[k] = radians[k].mul(squares[k]) }
+  for k in 0..n {
+    answers[k] = turned(cubes[k].mul_add(sine_tails[k], radians[k]), cosines[k], quarters[k])
+  }
+
+  answers
+}
+
+// Each quarter turn moves a sine and cosine one place along. A branch on that couldn't be
+// predicted.
+inline fn turned(sine: Float40, cosine: Float40, quarters: Int) -> (Float40, Float40) {
   cycle = [sine, cosine, sine.neg(), cosine.neg(), sine]
-  (cycle[near.quarters], cycle[near.quarters + 1])
+  (cycle[quarters & 3], cycle[(quarters & 3) + 1])
 }
-
-// The sine alone, which takes only one of the polynomials.
-pub inline fn sin(angle: Angle) -> Float40 {
-  near = reduced(angle)
-  value = if near.quarters % 2 == 0 { near.sine() } else { near.cosine() }
-  [value, value.neg()][near.quarters / 2]
-}
-
-// An angle, as some quarter turns and up to 45 degrees either way, which is in radians.
-data Reduced { quarters: Int where 0 <= it < 4, radians: Float40, square: Float40 }
-
-// The angle is reduced while it's still an integer, so no precision is lost near a multiple of 90
-// degrees.
-inline fn reduced(angle: Angle) -> Reduced {
-  quarters = (angle + quarter_turn / 2) / quarter_turn
-  radians = forty.from_int(angle - quarters * quarter_turn).mul(radians_per_count)
-  Reduced { quarters: quarters % 4, radians, square: radians.mul(radians) }
-}
-
-inline fn Reduced.sine(self) -> Float40 {
-  @radians.mul(@square).mul_add(sine_series.at(@square), @radians)
-}
-
-inline fn Reduced.cosine(self) -> Float40 { cosine_series.at(@square) }

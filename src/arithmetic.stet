@@ -33,7 +33,8 @@ inline fn sum_in_same_binade(terms: Aligned) -> Float40? {
 
   raised = try terms.left.checked_add(terms.right + half_step)
   if half_step - (1 << 62) <= raised < half_step + (1 << 62) { return none }
-  if may_be_tie(raised) { none } else { truncate(raised, terms.binade) }
+  if u32.wrap(raised) == 0 { return none }  // It's a tie.
+  truncate(raised, terms.binade)
 }
 
 pub inline fn Float40.mul(self, factor: Float40) -> Float40 {

@@ -15,7 +15,9 @@ data Plan<n> {
   steps: [Step; n],
   lowest: NormalBinade,
   highest: NormalBinade,
-  answer_binade: NormalBinade,
+  // The answer's sign and binade.
+  is_negative: Bool,
+  binade: NormalBinade,
 }
 
 type NormalBinade = i32 where 0 <= it <= top_binade
@@ -61,7 +63,7 @@ fn plan_for<n>(leading: Float40, coefficients: [Float40; n]) -> Plan<n>? {
     (is_negative, binade) = (coefficient.is_sign_negative(), next_binade)
   }
 
-  Plan { steps, lowest, highest, answer_binade: binade }
+  Plan { steps, lowest, highest, is_negative, binade }
 }
 
 // Whether a word stays full, and can be rounded without a carry, when the product of any two
@@ -75,27 +77,45 @@ fn stays_in_binade(word: i128, is_reduced: Bool, shift: Int) -> Bool {
 }
 
 // The value at x by Horner's rule, exactly as a `mul_add` for each coefficient would give it.
-pub inline fn Polynomial.at(self, x: Float40) -> Float40 {
-  if @quickly_at(x) is some(answer) { return answer }
+pub inline fn Polynomial.at(self, x: Float40) -> Float40 { @at_each([x])[0] }
+
+// The same for a few numbers at once, which lets the processor overlap their steps.
+pub inline fn Polynomial.at_each<n, count>(self, xs: [Float40; count]) -> [Float40; count] {
+  if @by_plan(xs) is some(answers) { return answers }
 
   hint.cold_path()
-  horner(@leading, @coefficients, x)
+  arrays.map(xs, x => horner(@leading, @coefficients, x))
 }
 
-inline fn Polynomial.quickly_at(self, x: Float40) -> Float40? {
+inline fn Polynomial.by_plan<n, count>(self, xs: [Float40; count]) -> [Float40; count]? {
   plan = try @plan
-  if x.is_sign_negative() or not (plan.lowest <= x.binade <= plan.highest) { return none }
-
-  var total = Int(@leading.significand)
-  for at in 0..n {
-    step = plan.steps[at]
-    raised = step.raised +% ((total * x.significand) >> (Int(step.shift) - x.binade))
-    if u32.wrap(raised) == 0 { return none }  // It may be a tie.
-    total = raised >> 32
+  for lane in 0..count {
+    x = xs[lane]
+    if x.is_sign_negative() or not (plan.lowest <= x.binade <= plan.highest) { return none }
   }
 
-  if total.abs() < hidden_bit { panic("the steps keep every sum in its binade") }
-  Float40 { significand: i32(total), binade: plan.answer_binade }
+  var totals = [Int(@leading.significand); count]
+  for at in 0..n {
+    step = plan.steps[at]
+    for lane in 0..count {
+      product = totals[lane] * xs[lane].significand
+      raised = step.raised +% (product >> (Int(step.shift) - xs[lane].binade))
+      if u32.wrap(raised) == 0 { return none }  // It may be a tie.
+      totals[lane] = raised >> 32
+    }
+  }
+
+  var answers = [zero; count]
+  for lane in 0..count {
+    magnitude = if plan.is_negative { -totals[lane] } else { totals[lane] }
+    if not (hidden_bit <= magnitude < 2 * hidden_bit) {
+      panic("the plan keeps a sum in its binade")
+    }
+
+    answers[lane] = Float40 { significand: i32(totals[lane]), binade: plan.binade }
+  }
+
+  answers
 }
 
 fn horner(leading: Float40, coefficients: [Float40], x: Float40) -> Float40 {

@@ -9,11 +9,11 @@ import ./plain_theodolite as plain
 import ./samples
 
 pub fn angle_agrees(angle: Angle) -> Bool {
-  (sine, cosine) = trig.sin_cos(angle)
   (plain_sine, plain_cosine) = plain.sin_cos(angle)
-  sine.bits() == plain_sine.bits()
-    and cosine.bits() == plain_cosine.bits()
-    and trig.sin(angle).bits() == plain_sine.bits()
+  negative = if angle == 0 { 0 } else { angle - full_turn }
+  trig.sin_cos_each([angle, negative]).all(
+    ((sine, cosine)) => sine.bits() == plain_sine.bits() and cosine.bits() == plain_cosine.bits()
+  )
 }
 
 // Tries a landmark of the survey, and then some sightings that no survey would give.

@@ -16,7 +16,9 @@ pub fn random_series_agrees(edit rng: Rng) -> Bool {
 
   x = with_exponent(edit rng, 255 + power)
   polynomial = Polynomial.new(terms[0], [terms[1], terms[2], terms[3]])
-  [x, x.neg()].all(at => polynomial.at(at).bits() == horner(terms, at).bits())
+  pair = [x, with_exponent(edit rng, 255 + power + rng.between(-1, 1))]
+  polynomial.at(x).bits() == horner(terms, x).bits()
+    and polynomial.at_each(pair).map(y => y.bits()) == pair.map(at => horner(terms, at).bits())
 }
 
 fn with_exponent(edit rng: Rng, exponent: Int) -> Float40 {

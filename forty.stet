@@ -38,23 +38,26 @@ const top_binade = 509
 // binades, and nor does zero times infinity. So one test of an answer's binade finds special
 // operands, as well as overflow and underflow.
 const zero_binade = -320
-const infinite_binade = 1100
+const infinite_binade = 1120
+
+// A significand without its sign.
+type Magnitude = Int where hidden_bit <= it < 2 * hidden_bit
 
 type Binade = i32 where zero_binade <= it <= infinite_binade
 
 // A finite number other than zero is significand * 2^(binade + least_exponent). The fields are
 // private so that other packages can't use ==, which would tell 0 from -0.
 pub type Float40 { significand: i32 where it > i32.min_value(), binade: Binade }
-  tested claim is_well_formed(@significand, @binade)
+  // Each encoding is held in just one way. Every significand has 31 bits and a sign.
+  claim @significand >= hidden_bit or @significand <= -hidden_bit
+  claim is_well_formed(@significand, @binade)
 
-// Each encoding is held in just one way. Every significand has 31 bits and a sign, so a subnormal's
-// ends in zeros. A NaN is an infinity with a fraction.
+// A NaN is an infinity with a fraction, and a subnormal's significand ends in zeros.
 spec fn is_well_formed(significand: Int, binade: Int) -> Bool {
-  significand.abs() >= hidden_bit
-    and (0 <= binade <= top_binade
-      or binade == infinite_binade
-      or (binade == zero_binade and significand.abs() == hidden_bit)
-      or (-fraction_width <= binade < 0 and significand % (1 << -binade) == 0))
+  0 <= binade <= top_binade
+    or binade == infinite_binade
+    or (binade == zero_binade and significand.abs() == hidden_bit)
+    or (-fraction_width <= binade < 0 and significand % (1 << -binade) == 0)
 }
 
 pub const zero: Float40 = Float40 { significand: hidden_bit, binade: zero_binade }
@@ -93,7 +96,6 @@ pub inline fn Float40.abs(self) -> Float40 {
   Float40 { significand: i32(@magnitude()), binade: @binade }
 }
 
-// The significand without its sign.
 inline fn Float40.magnitude(self) -> Int { Int(@significand).abs() }
 
 inline fn Float40.negated_if(self, condition: Bool) -> Float40 {

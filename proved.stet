@@ -1,6 +1,6 @@
 // The package's laws. This file is only here for its proofs, and users can't import it.
 
-import ./forty { Comparison, Float40 }
+import ./forty { Bits, Comparison, Float40 }
 
 // A number's true value, as a count of the smallest subnormal. This is the format's definition. An
 // infinity comes out beyond every finite number.
@@ -15,6 +15,8 @@ spec fn unsigned_value(exponent: Int, fraction: Int) -> Int {
 
 spec fn is_finite(x: Float40) -> Bool { Int(x.bits()) % (1 << 39) < 511 << 30 }
 spec fn is_nan(x: Float40) -> Bool { Int(x.bits()) % (1 << 39) > 511 << 30 }
+
+pub proof fn every_encoding_is_kept(bits: Bits) { claim forty.from_bits(bits).bits() == bits }
 
 pub proof fn comparison_goes_by_value(a: Float40, b: Float40) {
   claim (a.compare(b) is :unordered) == (is_nan(a) or is_nan(b))

@@ -6,7 +6,7 @@ part of forty
 
 pub inline fn Float40.add(self, other: Float40) -> Float40 {
   // A sum is only zero if its terms cancel exactly.
-  tested claim if @is_finite() and other.is_finite() { result.is_zero() == @is_equal(other.neg()) }
+  claim if @is_finite() and other.is_finite() { result.is_zero() == @is_equal(other.neg()) }
 
   // With 32 spare bits, nothing falls off the smaller term unless it's too small to matter.
   terms = aligned(Int(@significand) << 32, @binade, Int(other.significand) << 32, other.binade)
@@ -65,15 +65,32 @@ pub inline fn Float40.div(self, divisor: Float40) -> Float40 {
     return general_div(self, divisor)
   }
 
-  // A normal quotient is never a tie, so if its guard bit is set, then so is a later one. Nor can
-  // it round up to the next binade. Flipping its bits negates it and rounds it down.
-  quotient = Int((u64(@magnitude()) << 32) / u64(divisor.magnitude()))
+  // A normal quotient is never a tie, so if its guard bit is set, then so is a later one. Flipping
+  // its bits negates it and rounds it down.
+  quotient = scaled_quotient(@magnitude(), divisor.magnitude())
   flip = (Int(@significand) ^ divisor.significand) >> 63
-  Float40 { significand: i32(((quotient ^ flip) + spare_bits) >> spare_bits), binade: i32(binade) }
+  signed = quotient ^ flip
+  prove signed == quotient or signed == -quotient - 1
+  significand = (signed + spare_bits) >> spare_bits
+  prove hidden_bit <= significand.abs() < 2 * hidden_bit by { cases spare_bits == 1 }
+  Float40 { significand: i32(significand), binade: i32(binade) }
+}
+
+inline fn scaled_quotient(top: Magnitude, bottom: Magnitude) -> Int {
+  // It's never so near a power of two that it rounds up to the next binade.
+  claim if top >= bottom {
+    1 << 32 <= result <= (1 << 33) - 4
+  } else {
+    1 << 31 <= result <= (1 << 32) - 2
+  }
+
+  Int((u64(top) << 32) / u64(bottom))
 }
 
 // self * factor + addend, rounded once.
 pub inline fn Float40.mul_add(self, factor: Float40, addend: Float40) -> Float40 {
+  claim if @is_nan() or factor.is_nan() or addend.is_nan() { result == nan }
+
   // Each term has at most 62 bits, which leaves room for a carry. Either may be the larger, so no
   // guess at the answer's binade would pay.
   product = Int(@significand) * factor.significand

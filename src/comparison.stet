@@ -24,6 +24,13 @@ pub inline fn Float40.is_at_most(self, other: Float40) -> Bool {
 
 // Two integers that compare as a and b do, or none if either is a NaN.
 inline fn stand_ins(a: Float40, b: Float40) -> (i32, i32)? {
+  claim (result is none) == (a.is_nan() or b.is_nan())
+  claim if result is some((left, right)) {
+    (left < right) == (rank(a) < rank(b)) and (left == right) == (rank(a) == rank(b))
+  }
+
+  proof fields_are_in_order(a, b)
+  proof fields_are_in_order(b, a)
   if not (zero_binade < max(a.binade, b.binade) < infinite_binade) {
     hint.cold_path()
     if a.is_nan() or b.is_nan() { return none }
@@ -35,4 +42,9 @@ inline fn stand_ins(a: Float40, b: Float40) -> (i32, i32)? {
     if a.binade >= b.binade { a.significand } else { 0 },
     if b.binade >= a.binade { b.significand } else { 0 },
   )
+}
+
+// How many steps a number is from zero, counting down for a negative one.
+spec fn rank(x: Float40) -> Int {
+  if x.is_sign_negative() { -x.unsigned_bits() } else { x.unsigned_bits() }
 }

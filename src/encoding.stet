@@ -39,3 +39,13 @@ inline fn Float40.unsigned_bits(self) -> Int {
   if @binade > top_binade { return infinity_bits + @magnitude() % hidden_bit }
   @magnitude() >> min(-@binade, 63)
 }
+
+// Numbers are in the same order by their binades and then their significands, as by their
+// encodings.
+proof fn fields_are_in_order(a: Float40, b: Float40) {
+  claim (a.unsigned_bits() < b.unsigned_bits())
+      == (a.binade < b.binade or (a.binade == b.binade and a.magnitude() < b.magnitude())) by {
+    cases a.binade < 0
+    cases b.binade < 0
+  }
+}

@@ -4,9 +4,18 @@
 part of forty
 
 fn general_add(a: Float40, b: Float40) -> Float40 {
+  claim if a.is_finite() and b.is_finite() { result.is_zero() == a.is_equal(b.neg()) }
+
   hint.no_inline()
   if not (a.is_ordinary() & b.is_ordinary()) { return add_special(a, b) }
-  round_sum(a.is_sign_negative(), a.unpack(), b)
+
+  // With 32 spare bits, nothing falls off the smaller term unless it's too small to cancel much.
+  first = a.as_encoded()
+  second = b.as_encoded()
+  proof fields_are_in_order(a, b)
+  proof fields_are_in_order(b, a)
+  prove (first == second) == (a.abs() == b.abs())
+  round_sum(a.is_sign_negative(), first, b.is_sign_negative(), second)
 }
 
 // The sum, when at least one term is zero, infinite or a NaN.
@@ -19,21 +28,33 @@ fn add_special(a: Float40, b: Float40) -> Float40 {
   if a.binade > b.binade { a } else { b }
 }
 
-// Adds an ordinary number to an exact value of at most 62 bits.
-inline fn round_sum(is_negative: Bool, exact: Scaled, addend: Float40) -> Float40 {
-  // Both terms get 63 bits, which leaves room for a carry, and the last of those is always 0. So a
-  // shift by one place loses nothing, and terms that nearly cancel are subtracted exactly. After a
-  // longer shift at most one leading bit cancels, and the sticky bit stays far below the guard bit.
-  first = exact.widened_to(63)
-  second = addend.unpack().widened_to(63)
-  exponent = max(first.exponent, second.exponent)
-  left = shift_sticky(first.significand, exponent - first.exponent)
-  right = shift_sticky(second.significand, exponent - second.exponent)
+// An ordinary number's absolute value, with 32 spare bits. A subnormal has leading zeros here, as
+// it does in its encoding.
+inline fn Float40.as_encoded(self) -> Scaled {
+  proved require @is_ordinary()
+  claim 0 < result.significand < 1 << 63, result.significand % (1 << 32) == 0
+  claim result.significand >= 1 << 62 or result.exponent == least_exponent - 32
+  claim least_exponent - 32 <= result.exponent <= 1000
+  claim @unsigned_bits()
+    == (result.exponent - least_exponent + 32) * hidden_bit + (result.significand >> 32)
 
-  are_opposed = is_negative != addend.is_sign_negative()
+  shift = max(-Int(@binade), 0)
+  Scaled {
+    significand: u64(@magnitude() >> shift) << 32,
+    exponent: @binade + shift + least_exponent - 32,
+  }
+}
+
+// Adds two terms of up to 63 bits, which leaves room for a carry.
+inline fn round_sum(is_a_negative: Bool, a: Scaled, is_b_negative: Bool, b: Scaled) -> Float40 {
+  exponent = max(a.exponent, b.exponent)
+  left = shift_sticky(a.significand, exponent - a.exponent)
+  right = shift_sticky(b.significand, exponent - b.exponent)
+
+  are_opposed = is_a_negative != is_b_negative
   total = add_or_subtract(max(left, right), min(left, right), are_opposed)
   if total == 0 { return zero }
-  round(addend.is_sign_negative() != (are_opposed & (left > right)), total, exponent)
+  round(is_b_negative != (are_opposed & (left > right)), total, exponent)
 }
 
 fn general_mul(a: Float40, b: Float40) -> Float40 {
@@ -80,12 +101,19 @@ fn div_special(is_negative: Bool, a: Float40, b: Float40) -> Float40 {
 }
 
 fn general_mul_add(a: Float40, b: Float40, addend: Float40) -> Float40 {
+  claim if a.is_nan() or b.is_nan() or addend.is_nan() { result == nan }
+
   hint.no_inline()
   if not (a.is_ordinary() & b.is_ordinary() & addend.is_ordinary()) {
     return mul_add_special(a, b, addend)
   }
 
-  round_sum(a.is_sign_negative() != b.is_sign_negative(), exact_product(a, b), addend)
+  // Both terms get 63 bits, and the last of those is always 0. So a shift by one place loses
+  // nothing, and terms that nearly cancel are subtracted exactly. After a longer shift at most one
+  // leading bit cancels, and the sticky bit stays far below the guard bit.
+  product = exact_product(a, b).widened_to(63)
+  term = addend.unpack().widened_to(63)
+  round_sum(a.is_sign_negative() != b.is_sign_negative(), product, addend.is_sign_negative(), term)
 }
 
 // The same, when at least one operand is zero, infinite or a NaN.
@@ -107,6 +135,8 @@ fn general_from_int(n: Int) -> Float40 {
 
 // a + b or a - b, without a branch. It subtracts by adding the two's complement.
 inline fn add_or_subtract(a: u64, b: u64, is_subtraction: Bool) -> u64 {
+  claim result == if is_subtraction { a -% b } else { a +% b }
+
   flip = u64(0) -% u64(is_subtraction)
   a +% ((b ^ flip) -% flip)
 }

@@ -10,7 +10,10 @@ pub inline fn from_int(n: Int) -> Float40 {
   // An integer of up to 31 bits needs no rounding.
   zeros = u64(i128(n).abs()).leading_zeros()
   if 33 <= zeros < 64 {
-    return Float40 { significand: i32(n <<% (zeros - 33)), binade: i32(unit_binade + 33 - zeros) }
+    significand = n <<% (zeros - 33)
+    prove hidden_bit <= significand < 2 * hidden_bit
+      or -2 * hidden_bit < significand <= -hidden_bit by bits
+    return Float40 { significand: i32(significand), binade: i32(unit_binade + 33 - zeros) }
   }
 
   if n == 0 { return zero }

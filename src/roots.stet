@@ -18,8 +18,8 @@ pub inline fn Float40.sqrt(self) -> Float40 {
 }
 
 // The integer that's nearest to the root of significand * 2^(30 + doublings).
-inline fn rounded_root(significand: Int, doublings: Int) -> Int {
-  require hidden_bit <= significand < 2 * hidden_bit, 0 <= doublings <= 1
+inline fn rounded_root(significand: Magnitude, doublings: Int) -> Magnitude {
+  require 0 <= doublings <= 1
 
   cubic = cubics[doublings * piece_count + (significand >> piece_width) - piece_count]
   offset = (significand & ((1 << piece_width) - 1)) - (1 << (piece_width - 1))

@@ -13,6 +13,8 @@ inline fn Float40.unpack(self) -> Scaled {
 // The same value, with a significand of exactly this many bits.
 inline fn Scaled.widened_to(self, width: Int) -> Scaled {
   require 1 <= width <= 64, 0 < @significand, @significand.leading_zeros() >= 64 - width
+  claim result.significand >> (width - 1) == 1
+  claim @exponent - 64 < result.exponent <= @exponent
 
   shift = width - 64 + @significand.leading_zeros()
   Scaled { significand: @significand << shift, exponent: @exponent - shift }
@@ -22,6 +24,8 @@ inline fn Scaled.widened_to(self, width: Int) -> Scaled {
 // keeps a value that's just above a tie, or just above zero, from being taken for one.
 inline fn shift_sticky(word: u64, distance: Int) -> u64 {
   require distance >= 0
+  claim if distance == 0 { result == word } else { result <= (word >> 1) + 1 }
+  claim (result == 0) == (word == 0)
 
   count = min(distance, 63)  // This already leaves just 0 or 1, as any longer shift would.
   shifted = word >> count
@@ -34,9 +38,13 @@ inline fn shift_sticky(word: u64, distance: Int) -> u64 {
 inline fn round(is_negative: Bool, significand: u64, exponent: Int) -> Float40 {
   require significand != 0
 
+  // An answer that's at least the smallest subnormal doesn't round to zero.
+  claim if exponent + 63 - significand.leading_zeros() >= least_exponent { not result.is_zero() }
+
   // Line the word up as 31 bits to keep, a guard bit, a round bit and 31 bits that are sticky.
   zeros = significand.leading_zeros()
   var word = significand <<% zeros
+  prove word >= 1 << 63
   var binade = exponent - zeros + 33 - least_exponent
   if binade < 0 {
     // A subnormal keeps fewer bits.
@@ -45,6 +53,7 @@ inline fn round(is_negative: Bool, significand: u64, exponent: Int) -> Float40 {
   }
 
   kept = word >> 33
+  prove if exponent + 63 - zeros >= least_exponent { kept > 0 }
   guard_bit = (word >> 32) & 1
   round_bit = (word >> 31) & 1
   sticky_bit = u64(word & 0x7fff_ffff != 0)

@@ -23,6 +23,9 @@ const shifts_by_gap: List<u16> =
 fn shifts_for(gap: Int) -> u16 { u16((-gap).clamp(0, 63) + (gap.clamp(0, 63) << 8)) }
 
 inline fn aligned(left: Int, left_binade: Int, right: Int, right_binade: Int) -> Aligned {
+  require -widest_gap <= left_binade - right_binade <= widest_gap
+  claim if left_binade == right_binade { result.left == left and result.right == right }
+
   gap = left_binade - right_binade
   shifts = shifts_by_gap[widest_gap + gap]
   Aligned {
@@ -34,10 +37,15 @@ inline fn aligned(left: Int, left_binade: Int, right: Int, right_binade: Int) ->
 }
 
 // Whether a word's significand has all of its 31 bits.
-spec fn is_full(word: Int) -> Bool { word.abs() >= 1 << 62 }
+spec fn is_full(word: Int) -> Bool { word >= 1 << 62 or word <= -(1 << 62) }
 
 // How far a word that isn't zero can be shifted left without changing its sign.
-inline fn spare_sign_bits(word: Int) -> Int { (word ^ (word <<% 1)).leading_zeros() }
+inline fn spare_sign_bits(word: Int) -> Int {
+  claim 0 <= result <= 64, (result == 64) == (word == 0)
+  claim if word != 0 { is_full(word <<% result) } by bits
+
+  (word ^ (word <<% 1)).leading_zeros()
+}
 
 // What to add to a word to round its top half to the nearest, with ties to even. That carries just
 // if the guard bit is set, along with the round bit, a sticky bit or the last bit kept.

@@ -76,7 +76,9 @@ pub inline fn Float40.div(self, divisor: Float40) -> Float40 {
   Float40 { significand: i32(significand), binade: i32(binade) }
 }
 
-inline fn scaled_quotient(top: Magnitude, bottom: Magnitude) -> Int {
+inline fn scaled_quotient(top: Int, bottom: Int) -> Int {
+  proved require hidden_bit <= top < 2 * hidden_bit, hidden_bit <= bottom < 2 * hidden_bit
+
   // It's never so near a power of two that it rounds up to the next binade.
   claim if top >= bottom {
     1 << 32 <= result <= (1 << 33) - 4

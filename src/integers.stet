@@ -10,9 +10,8 @@ pub inline fn from_int(n: Int) -> Float40 {
   // An integer of up to 31 bits needs no rounding.
   zeros = u64(i128(n).abs()).leading_zeros()
   if 33 <= zeros < 64 {
-    significand = n <<% (zeros - 33)
-    prove hidden_bit <= significand < 2 * hidden_bit
-      or -2 * hidden_bit < significand <= -hidden_bit by bits
+    significand = (n <<% (zeros - 1)) >> 32
+    prove hidden_bit <= significand or -2 * hidden_bit < significand <= -hidden_bit by bits
     return Float40 { significand: i32(significand), binade: i32(unit_binade + 33 - zeros) }
   }
 
@@ -29,8 +28,8 @@ pub inline fn Float40.to_int(self) -> Int? {
   if @binade > unit_binade { return @large_to_int() }
 
   // A shift rounds down. Taking 1 off before it and adding 1 after makes it round up instead.
-  sign = @significand >> 31
-  Int(((@significand + sign) >> min(unit_binade - Int(@binade), 31)) - sign)
+  sign = Int(@significand) >> 63
+  ((@significand + sign) >> min(unit_binade - Int(@binade), 63)) - sign
 }
 
 // The nearest integer, with ties to even, so 2.5 gives 2 and 3.5 gives 4. It's none for a NaN, or

@@ -18,7 +18,9 @@ part src/rounding
 part src/words
 part src/integers
 part src/arithmetic
-part src/general, src/roots, src/polynomial
+part src/general
+part src/roots
+part src/polynomial
 
 import arrays
 import hint
@@ -43,6 +45,8 @@ const infinite_binade = 1120
 // A significand without its sign.
 type Magnitude = Int where hidden_bit <= it < 2 * hidden_bit
 
+// An i16 would do, and would take a Float40 from 8 bytes to 6. But a caller's loops of products and
+// comparisons then aren't vectorized, and take two or three times as long.
 type Binade = i32 where zero_binade <= it <= infinite_binade
 
 // A finite number other than zero is significand * 2^(binade + least_exponent). The fields are

@@ -1,6 +1,6 @@
 // The package's laws. This file is only here for its proofs, and users can't import it.
 
-import ./forty { Bits, Comparison, Float40 }
+import ./forty { Bits, Comparison, Float40, Polynomial }
 
 // A number's true value, as a count of the smallest subnormal. This is the format's definition. An
 // infinity comes out beyond every finite number.
@@ -92,4 +92,12 @@ pub fn sqrt_is_safe(a: Float40) -> Float40 {
   claim terminates
 
   a.sqrt()
+}
+
+// That a polynomial never panics is left to the tests.
+pub fn polynomials_are_safe(a: Float40, b: Float40, c: Float40, x: Float40) -> Float40 {
+  claim never allocates
+  claim terminates
+
+  Polynomial.new(a, [b, c]).at(x)
 }

@@ -59,6 +59,7 @@ inline fn skew(a: Angle, b: Angle) -> Int {
 }
 
 // Finds where two bearings cross, by the law of sines. The height comes from the first sighting.
+// There are no vectors here, but `simd` gets it a copy with x86's newer shifts and counts of zeros.
 pub simd fn triangulate(first: Sighting, second: Sighting) -> Fix {
   baseline_east = second.station.east.sub(first.station.east)
   baseline_north = second.station.north.sub(first.station.north)

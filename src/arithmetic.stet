@@ -38,8 +38,8 @@ inline fn sum_in_same_binade(terms: Aligned) -> Float40? {
 }
 
 pub inline fn Float40.mul(self, factor: Float40) -> Float40 {
-  // The product has 61 or 62 bits. A comparison says which sooner than a count of its
-  // zeros would, and lets the compiler vectorize a caller's loop.
+  // The product has 61 or 62 bits. A comparison says which sooner than a count of its zeros would,
+  // and lets the compiler vectorize a caller's loop.
   product = Int(@significand) * factor.significand
   shortfall = Int(u64.wrap(product + (1 << 61)) < 1 << 62)
   binade = product_binade(self, factor) - shortfall

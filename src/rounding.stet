@@ -1,4 +1,5 @@
-// Rounding. Each operation works out its answer in one 64-bit word, and rounds it just once.
+// Rounding for the general code, which works out an answer's absolute value in one 64-bit word, and
+// calls `round` just once.
 
 part of forty
 

@@ -47,9 +47,16 @@ inline fn spare_sign_bits(word: Int) -> Int {
   (word ^ (word <<% 1)).leading_zeros()
 }
 
-// What to add to a word to round its top half to the nearest, with ties to even. That carries just
-// if the guard bit is set, along with the round bit, a sticky bit or the last bit kept.
-inline fn increment_to_even(word: Int) -> Int { half_step - 1 + ((word >> 32) & 1) }
+// What to add to a word to round its top half to the nearest, with ties to even.
+inline fn increment_to_even(word: Int) -> Int {
+  spec guard_bit = (word >> 31) & 1
+  spec round_bit = (word >> 30) & 1
+  spec sticky_bit = Int(word & 0x3fff_ffff != 0)
+  spec last_bit = (word >> 32) & 1
+  claim (word + result) >> 32 == (word >> 32) + (guard_bit & (round_bit | sticky_bit | last_bit))
+
+  half_step - 1 + ((word >> 32) & 1)
+}
 
 // Rounds a word to the nearest number. It's none if that isn't a normal number in the same binade.
 inline fn round_to_even(word: Int, binade: Int) -> Float40? {

@@ -31,7 +31,7 @@ fn add_special(a: Float40, b: Float40) -> Float40 {
 // An ordinary number's absolute value, with 32 spare bits. A subnormal has leading zeros here, as
 // it does in its encoding.
 inline fn Float40.as_encoded(self) -> Scaled {
-  proved require @is_ordinary()
+  require -fraction_width <= @binade <= top_binade
   claim 0 < result.significand < 1 << 63, result.significand % (1 << 32) == 0
   claim result.significand >= 1 << 62 or result.exponent == least_exponent - 32
   claim least_exponent - 32 <= result.exponent <= 1000

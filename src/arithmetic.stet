@@ -72,7 +72,7 @@ pub inline fn Float40.div(self, divisor: Float40) -> Float40 {
   signed = quotient ^ flip
   prove signed == quotient or signed == -quotient - 1
   significand = (signed + spare_bits) >> spare_bits
-  prove hidden_bit <= significand.abs() < 2 * hidden_bit by { cases spare_bits == 1 }
+  prove hidden_bit <= significand.abs() < 2 * hidden_bit
   Float40 { significand: i32(significand), binade: i32(binade) }
 }
 

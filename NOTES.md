@@ -10,6 +10,7 @@ None. SPEC.md leaves the format, the special values and the survey to the builde
 4. An invalid or oversized result never passes for an ordinary number, even when I convert it to an integer.
 5. Whatever bits I give it, the arithmetic needs only integer instructions, and never allocates, crashes or hangs.
 6. The theodolite never gives me a position from bearings that don't meet, and the errors that it reports are measured.
+7. A prepared polynomial gives me exactly what Horner's rule does, with one fused multiply-add for each coefficient.
 
 ## Other rules
 - A NaN that arithmetic returns is always the constant `nan`, so payloads aren't passed on. `from_bits` keeps any NaN's bits, and `neg` and `abs` change only its sign.

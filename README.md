@@ -23,12 +23,15 @@ fn main() {
 |-|-|
 | Make a `Float40` | `from_int(n)` or `from_bits(bits)`, or `zero`, `one`, `infinity`, `nan`, `largest`, `smallest_normal` and `smallest` |
 | Calculate | `a.add(b)`, `sub`, `mul`, `div`, `a.mul_add(b, c)`, `a.sqrt()`, `neg` and `abs` |
+| Evaluate a polynomial | `Polynomial.new(leading, [the, other, coefficients])`, highest power first, and then `at(x)`, or `at_each` for an array of a few. That's exactly a `mul_add` for each coefficient. It's quickest as a `const`, for a positive x at which each coefficient outweighs the terms before it |
 | Compare | `a.compare(b)`, which may be `:unordered`, or `is_equal`, `is_less` and `is_at_most`. There's no `==` |
 | Get an Int | `to_int()` drops the fraction, and `round_to_int()` takes ties to even. Both give none for a NaN or an answer that doesn't fit |
 | Look at one | `is_zero`, `is_subnormal`, `is_finite`, `is_infinite`, `is_nan`, `is_sign_negative` and `bits`. `"{a}"` prints it exactly, in hexadecimal |
 
 ## The format
 There's a sign bit, 9 bits of exponent with a bias of 255, and 30 bits of fraction. That gives a little over nine decimal digits, from 2^-254 to just under 2^256 (about 10^77), and subnormals down to 2^-284. With 30 bits, a fused multiply-add fits in one 64-bit word.
+
+In memory a `Float40` takes 8 bytes, since it's held already taken apart. `bits()` gives the 40 bits to store.
 
 Zeros, infinities and NaNs behave as in IEEE 754. An overflow gives an infinity, and so does 1/0. An invalid operation, such as 0/0 or the root of -1, gives a NaN. There are no exception flags, traps or other rounding modes.
 
@@ -47,10 +50,23 @@ Three stations about 3 km apart sight 100,000 landmarks, reading angles to a ten
 ## Speed
     stet build bench/main.stet -o tmp/bench && tmp/bench
 
-On one core of a Xeon server, that does 90 million operations in about 0.8 s. An addition or a multiplication takes about 8 ns, a division 11, a square root 12 and a fused multiply-add 17.
+On one core of a 2 GHz Xeon, the theodolite fixes a landmark in about 220 ns, and the benchmark's 200 million steps of arithmetic take about 1 s. These are nanoseconds, on numbers of both signs from a millionth to a million:
+
+| Operation | Item by item | In a chain |
+|-|-:|-:|
+| `add`, `sub` | 6 | 3.5 |
+| `mul` | 2 | 4 |
+| `div` | 5 | 8 |
+| `mul_add` | 5 | 8 to 9 |
+| `sqrt` | 4 | 14, with an `add` |
+| Comparison | 0.6 to 2 | 2.6 |
+| Conversion | 1.5 to 2 | 11 both ways, with an `add` |
+
+Each operation has a quick path for normal answers, and falls back on general code that takes 10 to 30 ns. So it's slower on subnormals, infinities and NaNs. `tmp/bench arithmetic tiny` shows that, and `alike`, `whole` and `anything` time other kinds of operand.
 
 ## What's proved
 These hold for every input (proved.stet):
+- `bits()` gives back exactly what `from_bits` was given.
 - Subtracting two finite numbers gives zero only if they're equal.
 - Numbers compare by their true values, and a NaN is unordered.
 - Arithmetic on a NaN gives a NaN, and neither a NaN nor an infinity converts to an integer.
@@ -58,6 +74,8 @@ These hold for every input (proved.stet):
 
 ## What's only tested
 - **Correct rounding.** Arithmetic and conversions are compared with a slow model on very wide integers (tests/exact.stet). The arithmetic gets every combination of 40 edge cases, and 1.2 million random ones that favor ties, cancellation, subnormals and overflow. The processor's own floats give a second opinion on signs, infinities and NaNs.
+- **That tuning changed no answer.** The untuned code is kept in tests/. It's compared bit for bit on 20 million hard cases of each operation, every angle, and 400,000 sets of sightings.
+- **Polynomials,** on five million random ones, against a `mul_add` for each coefficient. That they don't panic is only tested too.
 - **Square roots.** Each of the 2^31 significands from 1 up to 4 is checked by squaring, which also shows that none of them panics.
 - **That no hardware float is used,** by a search of the source.
 - **Printing, and all of the theodolite,** including its refusal of bearings that don't meet.

@@ -57,9 +57,9 @@ On one core of a 2 GHz Xeon, the theodolite fixes a landmark in about 220 ns, an
 | `add`, `sub` | 6 | 3.5 |
 | `mul` | 2 | 4 |
 | `div` | 5 | 8 |
-| `mul_add` | 5 | 8 to 9 |
-| `sqrt` | 4 | 14, with an `add` |
-| Comparison | 0.6 to 2 | 2.6 |
+| `mul_add` | 5 | 7 to 9 |
+| `sqrt` | 5 | 14, with an `add` |
+| Comparison | 1 to 2 | 3 |
 | Conversion | 1.5 to 2 | 11 both ways, with an `add` |
 
 Each operation has a quick path for normal answers, and falls back on general code that takes 10 to 30 ns. So it's slower on subnormals, infinities and NaNs. `tmp/bench arithmetic tiny` shows that, and `alike`, `whole` and `anything` time other kinds of operand.

@@ -22,9 +22,6 @@ part src/general
 part src/roots
 part src/polynomial
 
-import arrays
-import hint
-
 const fraction_width = 30
 const bias = 255
 const hidden_bit = 1 << fraction_width

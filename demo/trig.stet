@@ -1,6 +1,5 @@
 // Sines and cosines in 40-bit arithmetic, from polynomials.
 
-import arrays
 import forty { Float40, Polynomial }
 
 // The instrument's circles read to a tenth of an arcsecond.
@@ -24,7 +23,9 @@ const sine_series: Polynomial<4> = series(-39_916_800, [362_880, -5_040, 120, -6
 const cosine_series: Polynomial<6> = series(479_001_600, [-3_628_800, 40_320, -720, 24, -2, 1])
 
 fn series<n>(leading: Int, factorials: [Int; n]) -> Polynomial<n> {
-  Polynomial.new(reciprocal(leading), arrays.map(factorials, reciprocal))
+  var coefficients = [forty.zero; n]
+  for at, factorial in factorials { coefficients[at] = reciprocal(factorial) }
+  Polynomial.new(reciprocal(leading), coefficients)
 }
 
 fn reciprocal(n: Int) -> Float40 { forty.one.div(forty.from_int(n)) }

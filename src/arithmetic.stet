@@ -13,7 +13,6 @@ pub inline fn Float40.add(self, other: Float40) -> Float40 {
   if sum_in_same_binade(terms) is some(sum) { return sum }
 
   // The sum may carry, cancel or be a tie. Halving it makes room for a carry.
-  hint.cold_path()
   half = ((terms.left >> 1) + (terms.right >> 1)) | ((terms.left | terms.right) & 1)
   if half != 0 {
     shift = spare_sign_bits(half)
@@ -45,7 +44,6 @@ pub inline fn Float40.mul(self, factor: Float40) -> Float40 {
   binade = product_binade(self, factor) - shortfall
   if round_unless_tied((product * 2) <<% shortfall, binade) is some(answer) { return answer }
 
-  hint.cold_path()
   general_mul(self, factor)
 }
 
@@ -60,10 +58,7 @@ pub inline fn Float40.div(self, divisor: Float40) -> Float40 {
   binade = Int(@binade) - divisor.binade - least_exponent - 32 + spare_bits
 
   // The test of the divisor is for 0/0 and inf/inf, whose binades cancel.
-  if not (is_normal(binade) and is_normal(divisor.binade)) {
-    hint.cold_path()
-    return general_div(self, divisor)
-  }
+  if not (is_normal(binade) and is_normal(divisor.binade)) { return general_div(self, divisor) }
 
   // A normal quotient is never a tie, so if its guard bit is set, then so is a later one. Flipping
   // its bits negates it and rounds it down.
@@ -107,6 +102,5 @@ pub inline fn Float40.mul_add(self, factor: Float40, addend: Float40) -> Float40
     return answer
   }
 
-  hint.cold_path()
   general_mul_add(self, factor, addend)
 }

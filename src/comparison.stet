@@ -32,7 +32,6 @@ inline fn stand_ins(a: Float40, b: Float40) -> (i32, i32)? {
   proof fields_are_in_order(a, b)
   proof fields_are_in_order(b, a)
   if not (zero_binade < max(a.binade, b.binade) < infinite_binade) {
-    hint.cold_path()
     if a.is_nan() or b.is_nan() { return none }
     if a.is_zero() and b.is_zero() { return (0, 0) }
   }

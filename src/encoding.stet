@@ -20,7 +20,6 @@ inline fn from_unsigned_bits(bits: Int) -> Float40 {
   significand = i32(hidden_bit + fraction)
   if is_normal(binade) { return Float40 { significand, binade: i32(binade) } }
 
-  hint.cold_path()
   if binade > top_binade { return Float40 { significand, binade: infinite_binade } }
   if fraction == 0 { return zero }
   shift = fraction.leading_zeros() - 33
@@ -35,7 +34,6 @@ inline fn Float40.unsigned_bits(self) -> Int {
   // The hidden bit adds the last 1 to the exponent field.
   if is_normal(@binade) { return (Int(@binade) << fraction_width) + @magnitude() }
 
-  hint.cold_path()
   if @binade > top_binade { return infinity_bits + @magnitude() % hidden_bit }
   @magnitude() >> min(-@binade, 63)
 }

@@ -6,7 +6,6 @@ part of forty
 fn general_add(a: Float40, b: Float40) -> Float40 {
   claim if a.is_finite() and b.is_finite() { result.is_zero() == a.is_equal(b.neg()) }
 
-  hint.no_inline()
   if not (a.is_ordinary() & b.is_ordinary()) { return add_special(a, b) }
 
   // With 32 spare bits, nothing falls off the smaller term unless it's too small to cancel much.
@@ -57,8 +56,8 @@ inline fn round_sum(is_a_negative: Bool, a: Scaled, is_b_negative: Bool, b: Scal
   round(is_b_negative != (are_opposed & (left > right)), total, exponent)
 }
 
-fn general_mul(a: Float40, b: Float40) -> Float40 {
-  hint.no_inline()
+// `simd` keeps this from being inlined, which would stop a loop of products from being vectorized.
+simd fn general_mul(a: Float40, b: Float40) -> Float40 {
   is_negative = a.is_sign_negative() != b.is_sign_negative()
   if not (a.is_ordinary() & b.is_ordinary()) { return mul_special(is_negative, a, b) }
 
@@ -81,7 +80,6 @@ inline fn exact_product(a: Float40, b: Float40) -> Scaled {
 }
 
 fn general_div(a: Float40, b: Float40) -> Float40 {
-  hint.no_inline()
   is_negative = a.is_sign_negative() != b.is_sign_negative()
   if not (a.is_ordinary() & b.is_ordinary()) { return div_special(is_negative, a, b) }
 
@@ -103,7 +101,6 @@ fn div_special(is_negative: Bool, a: Float40, b: Float40) -> Float40 {
 fn general_mul_add(a: Float40, b: Float40, addend: Float40) -> Float40 {
   claim if a.is_nan() or b.is_nan() or addend.is_nan() { result == nan }
 
-  hint.no_inline()
   if not (a.is_ordinary() & b.is_ordinary() & addend.is_ordinary()) {
     return mul_add_special(a, b, addend)
   }
@@ -129,7 +126,6 @@ fn mul_add_special(a: Float40, b: Float40, addend: Float40) -> Float40 {
 fn general_from_int(n: Int) -> Float40 {
   require n != 0
 
-  hint.no_inline()
   round(n < 0, u64(i128(n).abs()), 0)
 }
 

@@ -19,7 +19,6 @@ pub inline fn from_int(n: Int) -> Float40 {
   shift = spare_sign_bits(n)
   if round_to_even(n <<% shift, unit_binade + 32 - shift) is some(answer) { return answer }
 
-  hint.cold_path()
   general_from_int(n)
 }
 
@@ -45,7 +44,6 @@ pub inline fn Float40.round_to_int(self) -> Int? {
 inline fn Float40.large_to_int(self) -> Int? {
   require @binade > unit_binade
 
-  hint.cold_path()
   shift = Int(@binade) - unit_binade
   if shift <= 32 { return Int(@significand) << shift }
   if shift == 33 and @significand == -hidden_bit { Int.min_value() } else { none }

@@ -81,10 +81,11 @@ pub inline fn Polynomial.at(self, x: Float40) -> Float40 { @at_each([x])[0] }
 
 // The same for a few numbers at once, which lets the processor overlap their steps.
 pub inline fn Polynomial.at_each<n, count>(self, xs: [Float40; count]) -> [Float40; count] {
-  if @by_plan(xs) is some(answers) { return answers }
+  if @by_plan(xs) is some(planned) { return planned }
 
-  hint.cold_path()
-  arrays.map(xs, x => horner(@leading, @coefficients, x))
+  var answers = [zero; count]
+  for lane in 0..count { answers[lane] = horner(@leading, @coefficients, xs[lane]) }
+  answers
 }
 
 inline fn Polynomial.by_plan<n, count>(self, xs: [Float40; count]) -> [Float40; count]? {
@@ -119,7 +120,6 @@ inline fn Polynomial.by_plan<n, count>(self, xs: [Float40; count]) -> [Float40; 
 }
 
 fn horner(leading: Float40, coefficients: [Float40], x: Float40) -> Float40 {
-  hint.no_inline()
   var total = leading
   for coefficient in coefficients { total = total.mul_add(x, coefficient) }
   total

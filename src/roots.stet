@@ -6,7 +6,6 @@ part of forty
 // The root of -0 is -0, and that of any number below zero is a NaN.
 pub inline fn Float40.sqrt(self) -> Float40 {
   if not @is_ordinary() or @significand < hidden_bit {
-    hint.cold_path()
     return if @is_zero() or self == infinity { self } else { nan }
   }
 
@@ -31,7 +30,6 @@ inline fn rounded_root(significand: Magnitude, doublings: Int) -> Magnitude {
 
   // About one root in 170 is too near a midpoint for the cubic to settle its guard bit, so that's
   // done by squaring. No root is ever a tie.
-  hint.cold_path()
   root - Int(significand << (fraction_width + doublings) <= root * (root - 1))
 }
 

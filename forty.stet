@@ -21,6 +21,9 @@ part src/arithmetic
 part src/general
 part src/roots
 part src/polynomial
+part src/meaning
+part proofs/values
+part proofs/rounding
 
 const fraction_width = 30
 const bias = 255

@@ -14,6 +14,7 @@ pub inline fn from_bits(bits: Bits) -> Float40 {
 
 inline fn from_unsigned_bits(bits: Int) -> Float40 {
   require 0 <= bits < sign_bit
+  claim result.unsigned_bits() == bits, not result.is_sign_negative()
 
   binade = (bits >> fraction_width) - 1
   fraction = bits % hidden_bit

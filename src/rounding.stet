@@ -37,7 +37,11 @@ inline fn shift_sticky(word: u64, distance: Int) -> u64 {
 // If the significand ends in a sticky bit, it needs at least 33 bits, so that bit is below the
 // guard bit.
 inline fn round(is_negative: Bool, significand: u64, exponent: Int) -> Float40 {
+  spec size = significand * unit(exponent)
   require significand != 0
+  proved require exponent >= grain_exponent + 63
+  claim not result.is_nan(), result.is_sign_negative() == is_negative
+  claim is_rounded(result, with_sign(is_negative, size))
 
   // An answer that's at least the smallest subnormal doesn't round to zero.
   claim if exponent + 63 - significand.leading_zeros() >= least_exponent { not result.is_zero() }
@@ -46,9 +50,13 @@ inline fn round(is_negative: Bool, significand: u64, exponent: Int) -> Float40 {
   zeros = significand.leading_zeros()
   var word = significand <<% zeros
   prove word >= 1 << 63
+  prove word == significand << zeros
+  proof unit_of_sum(exponent - zeros, zeros)
+  prove size == word * unit(exponent - zeros)
   var binade = exponent - zeros + 33 - least_exponent
   if binade < 0 {
     // A subnormal keeps fewer bits.
+    proof sticky_shift_stands_for(word, exponent - zeros, -binade)
     word = shift_sticky(word, -binade)
     binade = 0
   }
@@ -63,5 +71,6 @@ inline fn round(is_negative: Bool, significand: u64, exponent: Int) -> Float40 {
   // The hidden bit adds the last 1 to the exponent field. A carry out of the fraction adds another,
   // which takes a subnormal up to a normal number, or the largest number up to infinity.
   bits = (binade << fraction_width) + Int(kept + increment)
+  proof word_is_rounded(word, binade, kept + increment, size)
   from_unsigned_bits(min(bits, infinity_bits)).negated_if(is_negative)
 }

@@ -1,0 +1,73 @@
+// Lemmas about the values of encodings.
+
+part of forty
+
+proof fn unit_of_sum(exponent: Int, places: Int) {
+  require exponent >= grain_exponent, places >= 0
+  claim unit(exponent + places) == (1 << places) * unit(exponent)
+
+  unfold unit(exponent + places)
+  unfold unit(exponent)
+  shift_of_sum(places, exponent - grain_exponent)
+}
+
+// The encodings of a binade are evenly spaced, up to and including the first of the next one.
+proof fn binade_is_even(binade: Int, steps: Int) {
+  require binade >= 0, 0 <= steps <= 2 * hidden_bit, binade == 0 or steps >= hidden_bit
+  claim value_at(binade * hidden_bit + steps) == steps * unit(binade + least_exponent)
+
+  unfold value_at(binade * hidden_bit + steps)
+  unit_of_sum(binade + least_exponent, 1)
+  cases steps == 2 * hidden_bit
+}
+
+proof fn next_value_is_larger(code: Int) {
+  require code >= 0
+  claim 0 <= value_at(code) < value_at(code + 1)
+
+  binade = max(code / hidden_bit - 1, 0)
+  binade_is_even(binade, code - binade * hidden_bit)
+  binade_is_even(binade, code - binade * hidden_bit + 1)
+}
+
+proof fn values_are_in_order(low: Int, high: Int) {
+  require 0 <= low <= high
+  decreases high - low
+  claim 0 <= value_at(low) <= value_at(high), low == high or value_at(low) < value_at(high)
+
+  next_value_is_larger(low)
+  if low < high { values_are_in_order(low + 1, high) }
+}
+
+// To round an answer, it's enough to round it to a whole number of steps in its own binade.
+proof fn nearest_in_binade(binade: Int, steps: Int, size: Int) {
+  spec step = unit(binade + least_exponent)
+  spec miss = 2 * (size - steps * step).abs()
+
+  require binade >= 0, 0 <= steps <= 2 * hidden_bit, 0 <= size <= 2 * hidden_bit * step
+  require binade == 0 or (steps >= hidden_bit and size >= hidden_bit * step)
+  require miss < step or (miss == step and steps % 2 == 0)
+
+  claim is_nearest(min(binade * hidden_bit + steps, infinity_bits), size)
+
+  code = binade * hidden_bit + steps
+  binade_is_even(binade, steps)
+  if steps < 2 * hidden_bit {
+    binade_is_even(binade, steps + 1)
+  } else {
+    next_value_is_larger(code)
+  }
+
+  if code > 0 {
+    if steps > hidden_bit or binade == 0 {
+      binade_is_even(binade, steps - 1)
+    } else {
+      next_value_is_larger(code - 1)
+    }
+  }
+
+  if code > infinity_bits {
+    values_are_in_order(infinity_bits - 1, code - 1)
+    values_are_in_order(infinity_bits, code)
+  }
+}

@@ -22,8 +22,10 @@ part src/general
 part src/roots
 part src/polynomial
 part src/meaning
+part src/answers
 part proofs/values
 part proofs/rounding
+part proofs/words
 
 const fraction_width = 30
 const bias = 255

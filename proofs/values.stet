@@ -71,3 +71,71 @@ proof fn nearest_in_binade(binade: Int, steps: Int, size: Int) {
     values_are_in_order(infinity_bits, code)
   }
 }
+
+proof fn unit_of_product(a: Int, b: Int) {
+  require a >= grain_exponent, b >= grain_exponent, a + b >= grain_exponent
+  claim unit(a) * unit(b) == unit(a + b) * (1 << -grain_exponent)
+
+  unfold unit(a)
+  unit_of_sum(b, a - grain_exponent)
+  unit_of_sum(a + b, -grain_exponent)
+}
+
+proof fn value_of_fields(x: Float40) {
+  claim if x.is_ordinary() { value(x) == x.significand * unit(x.binade + least_exponent) }
+  claim if x.is_zero() { value(x) == 0 }
+
+  unfold value(x)
+  if is_normal(x.binade) {
+    binade_is_even(x.binade, x.magnitude())
+  } else if x.is_subnormal() {
+    binade_is_even(0, x.unsigned_bits())
+    unit_of_sum(x.binade + least_exponent, -x.binade)
+    prove x.unsigned_bits() * (1 << -x.binade) == x.magnitude()
+  } else {
+    binade_is_even(0, 0)
+  }
+}
+
+proof fn product_of_fields(a: Float40, b: Float40) {
+  spec exponent = a.binade + b.binade + 2 * least_exponent
+
+  require a.is_finite(), b.is_finite()
+
+  claim product_value(a, b)
+    == if a.is_zero() or b.is_zero() { 0 } else { a.significand * b.significand * unit(exponent) }
+  claim product_value(a, b) * (1 << -grain_exponent) == value(a) * value(b)
+
+  value_of_fields(a)
+  value_of_fields(b)
+  unfold product_value(a, b)
+  if a.is_ordinary() and b.is_ordinary() {
+    unit_of_product(a.binade + least_exponent, b.binade + least_exponent)
+    multiply_both_sides(
+      unit(a.binade + least_exponent) * unit(b.binade + least_exponent),
+      unit(exponent) * (1 << -grain_exponent),
+      a.significand * b.significand,
+    )
+    prove value(a) * value(b)
+      == a.significand * b.significand * unit(exponent) * (1 << -grain_exponent)
+  }
+}
+
+// A finite number needs no rounding.
+proof fn number_is_rounded(x: Float40) {
+  require x.is_finite()
+  claim is_rounded(x, value(x))
+
+  unfold value(x)
+  unfold is_rounded(x, value(x))
+  next_value_is_larger(x.unsigned_bits())
+  if x.unsigned_bits() > 0 { next_value_is_larger(x.unsigned_bits() - 1) }
+}
+
+proof fn zero_is_rounded(x: Float40) {
+  require x.is_zero()
+  claim is_rounded(x, 0)
+
+  number_is_rounded(x)
+  value_of_fields(x)
+}

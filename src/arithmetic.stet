@@ -37,12 +37,17 @@ inline fn sum_in_same_binade(terms: Aligned) -> Float40? {
 }
 
 pub inline fn Float40.mul(self, factor: Float40) -> Float40 {
+  claim is_product(result, self, factor)
+
   // The product has 61 or 62 bits. A comparison says which sooner than a count of its zeros would,
   // and lets the compiler vectorize a caller's loop.
   product = Int(@significand) * factor.significand
   shortfall = Int(u64.wrap(product + (1 << 61)) < 1 << 62)
   binade = product_binade(self, factor) - shortfall
-  if round_unless_tied((product * 2) <<% shortfall, binade) is some(answer) { return answer }
+  if round_unless_tied((product * 2) <<% shortfall, binade) is some(answer) {
+    proof quick_product_is_right(answer, self, factor, shortfall)
+    return answer
+  }
 
   general_mul(self, factor)
 }

@@ -58,6 +58,10 @@ inline fn round_sum(is_a_negative: Bool, a: Scaled, is_b_negative: Bool, b: Scal
 
 // `simd` keeps this from being inlined, which would stop a loop of products from being vectorized.
 simd fn general_mul(a: Float40, b: Float40) -> Float40 {
+  claim is_product(result, a, b)
+
+  proof if a.is_finite() and b.is_finite() { product_of_fields(a, b) }
+  proof zero_is_rounded(zero.negated_if(a.is_sign_negative() != b.is_sign_negative()))
   is_negative = a.is_sign_negative() != b.is_sign_negative()
   if not (a.is_ordinary() & b.is_ordinary()) { return mul_special(is_negative, a, b) }
 
@@ -125,6 +129,7 @@ fn mul_add_special(a: Float40, b: Float40, addend: Float40) -> Float40 {
 
 fn general_from_int(n: Int) -> Float40 {
   require n != 0
+  claim is_rounded(result, n * unit(0))
 
   round(n < 0, u64(i128(n).abs()), 0)
 }

@@ -7,17 +7,26 @@ const unit_binade = -least_exponent
 
 // The nearest number to n, with ties to even. It's exact from -2^31 to 2^31.
 pub inline fn from_int(n: Int) -> Float40 {
+  claim is_rounded(result, n * unit(0)), result.is_sign_negative() == (n < 0)
+
   // An integer of up to 31 bits needs no rounding.
   zeros = u64(i128(n).abs()).leading_zeros()
   if 33 <= zeros < 64 {
     significand = (n <<% (zeros - 1)) >> 32
     prove hidden_bit <= significand or -2 * hidden_bit < significand <= -hidden_bit by bits
-    return Float40 { significand: i32(significand), binade: i32(unit_binade + 33 - zeros) }
+    answer = Float40 { significand: i32(significand), binade: i32(unit_binade + 33 - zeros) }
+    prove significand << 32 == n << (zeros - 1)
+    proof quick_integer_is_right(answer, n, zeros - 1)
+    return answer
   }
 
+  proof zero_is_rounded(zero)
   if n == 0 { return zero }
   shift = spare_sign_bits(n)
-  if round_to_even(n <<% shift, unit_binade + 32 - shift) is some(answer) { return answer }
+  if round_to_even(n <<% shift, unit_binade + 32 - shift) is some(answer) {
+    proof quick_integer_is_right(answer, n, shift)
+    return answer
+  }
 
   general_from_int(n)
 }

@@ -26,6 +26,12 @@ spec fn value_at(code: Int) -> Int {
   (code - binade * hidden_bit) * unit(binade + least_exponent)
 }
 
+spec fn value(x: Float40) -> Int {
+  opaque
+
+  with_sign(x.is_sign_negative(), value_at(x.unsigned_bits()))
+}
+
 spec fn with_sign(is_negative: Bool, size: Int) -> Int {
   if is_negative { -size } else { size }
 }

@@ -43,6 +43,7 @@ spec fn is_full(word: Int) -> Bool { word >= 1 << 62 or word <= -(1 << 62) }
 inline fn spare_sign_bits(word: Int) -> Int {
   claim 0 <= result <= 64, (result == 64) == (word == 0)
   claim if word != 0 { is_full(word <<% result) } by bits
+  claim if word != 0 { word <<% result == word << result } by bits
 
   (word ^ (word <<% 1)).leading_zeros()
 }
@@ -58,9 +59,20 @@ inline fn increment_to_even(word: Int) -> Int {
   half_step - 1 + ((word >> 32) & 1)
 }
 
+// How far a word is above a number in the same binade.
+spec fn excess(word: Int, x: Float40) -> Int { word - (x.significand << 32) }
+
+spec fn is_nearest_to_word(x: Float40, word: Int) -> Bool {
+  miss = excess(word, x).abs()
+  miss < half_step or (miss == half_step and x.significand % 2 == 0)
+}
+
 // Rounds a word to the nearest number. It's none if that isn't a normal number in the same binade.
 inline fn round_to_even(word: Int, binade: Int) -> Float40? {
   proved require is_full(word)
+  claim if result is some(x) {
+    x.binade == binade and is_normal(binade) and is_nearest_to_word(x, word)
+  }
 
   truncate(try word.checked_add(increment_to_even(word)), binade)
 }
@@ -69,6 +81,9 @@ inline fn round_to_even(word: Int, binade: Int) -> Float40? {
 // clear. The next operation needn't wait for that test, as it would for the last bit kept.
 inline fn round_unless_tied(word: Int, binade: Int) -> Float40? {
   proved require is_full(word)
+  claim if result is some(x) {
+    x.binade == binade and is_normal(binade) and -half_step < excess(word, x) < half_step - 8
+  }
 
   raised = try word.checked_add(half_step)
   if may_be_tie(raised) { none } else { truncate(raised, binade) }

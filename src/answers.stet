@@ -1,0 +1,20 @@
+// The right answer to each operation, for any operands. Each operation claims to give it.
+
+part of forty
+
+spec fn is_product(x: Float40, a: Float40, b: Float40) -> Bool {
+  is_negative = a.is_sign_negative() != b.is_sign_negative()
+  if a.is_nan() or b.is_nan() { return x == nan }
+  if a.is_infinite() or b.is_infinite() {
+    return x == if a.is_zero() or b.is_zero() { nan } else { infinity.negated_if(is_negative) }
+  }
+
+  is_rounded(x, product_value(a, b)) and x.is_sign_negative() == is_negative
+}
+
+// The shift takes it from square grains back to grains, and loses nothing.
+spec fn product_value(a: Float40, b: Float40) -> Int {
+  opaque
+
+  (value(a) * value(b)) / (1 << -grain_exponent)
+}

@@ -37,3 +37,93 @@ proof fn word_is_rounded(word: Int, binade: Int, steps: Int, size: Int) {
   unit_of_sum(binade + least_exponent - 33, 33)
   nearest_in_binade(binade, steps, size)
 }
+
+// Once a word has 33 bits, every boundary that's near it is at an even word.
+proof fn no_boundary_is_near(code: Int, word: Int, exponent: Int) {
+  spec bit = unit(exponent)
+
+  require code >= 0, word >= 1 << 32, word % 2 == 1, exponent >= grain_exponent
+
+  claim boundary(code) <= 2 * (word - 1) * bit or boundary(code) >= 2 * (word + 1) * bit
+
+  binade = max(code / hidden_bit - 1, 0)
+  steps = code - binade * hidden_bit
+  step = unit(binade + least_exponent)
+  places = binade + least_exponent - exponent
+  binade_is_even(binade, steps)
+  binade_is_even(binade, steps + 1)
+  prove boundary(code) == (2 * steps + 1) * step
+  if places >= 2 {
+    unit_of_sum(exponent, places)
+    shift_of_sum(2, places - 2)
+    quarter = (2 * steps + 1) * (1 << (places - 2))
+    prove boundary(code) == 4 * quarter * bit
+    scaling_keeps_order(2 * quarter, word - 1, bit)
+    scaling_keeps_order(2 * quarter, word + 1, bit)
+  } else {
+    unit_of_sum(binade + least_exponent, 1 - places)
+    unit_of_sum(exponent, 1)
+    prove step <= 2 * bit
+    product_grows(2 * steps + 1, step, word - 1, 2 * bit)
+  }
+}
+
+// So rounding a word that ends in a sticky bit is as good as rounding the exact answer.
+proof fn sticky_bit_is_enough(x: Float40, is_negative: Bool, word: Int, exponent: Int, size: Int) {
+  require exponent >= grain_exponent, stands_for(word, exponent, size)
+  require word >= 1 << 32 or size == word * unit(exponent)
+  require is_rounded(x, with_sign(is_negative, word * unit(exponent)))
+  claim is_rounded(x, with_sign(is_negative, size))
+
+  if size != word * unit(exponent) {
+    code = x.unsigned_bits()
+    scaling_keeps_order(0, word - 1, unit(exponent))
+    no_boundary_is_near(code, word, exponent)
+    if code > 0 { no_boundary_is_near(code - 1, word, exponent) }
+    unfold is_rounded(x, with_sign(is_negative, size))
+    unfold is_rounded(x, with_sign(is_negative, word * unit(exponent)))
+  }
+}
+
+// Only the smaller term loses bits, and then too little cancels to bring its sticky bit near the
+// guard bit.
+proof fn sum_stands_for(larger: Scaled, smaller: Scaled, is_subtraction: Bool) {
+  spec shifted = shift_sticky(smaller.significand, larger.exponent - smaller.exponent)
+  spec total = (larger.significand + with_sign(is_subtraction, shifted)).abs()
+  spec exact = larger.value() + with_sign(is_subtraction, smaller.value())
+
+  require are_ready_to_add(larger, smaller),
+    larger.exponent >= smaller.exponent,
+    larger.exponent - smaller.exponent < 10_000
+
+  claim stands_for(total, larger.exponent, exact.abs())
+  claim total >= 1 << 32 or exact.abs() == total * unit(larger.exponent)
+  claim (exact < 0) == (is_subtraction and shifted > larger.significand),
+    (exact == 0) == (total == 0)
+
+  gap = larger.exponent - smaller.exponent
+  bit = unit(larger.exponent)
+  sticky_shift_stands_for(smaller.significand, smaller.exponent, gap)
+  signed = larger.significand + with_sign(is_subtraction, shifted)
+  if gap <= 1 {
+    unit_of_sum(smaller.exponent, gap)
+    prove smaller.value() == shifted * bit by { cases gap == 0 }
+    prove exact == signed * bit
+    scaling_keeps_order(signed, 0, bit)
+  } else {
+    prove shifted <= 1 << 61
+    prove total == signed, total >= 1 << 32
+    prove stands_for(total, larger.exponent, exact)
+    scaling_keeps_order(0, total - 1, bit)
+  }
+}
+
+proof fn encoded_value(x: Float40) {
+  require x.is_ordinary()
+  claim with_sign(x.is_sign_negative(), x.as_encoded().value()) == value(x)
+
+  unfold value(x)
+  encoded = x.as_encoded()
+  unit_of_sum(encoded.exponent, 32)
+  binade_is_even(encoded.exponent - least_exponent + 32, encoded.significand >> 32)
+}

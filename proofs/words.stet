@@ -17,7 +17,7 @@ proof fn word_is_nearest(x: Float40, low: Int, high: Int, exact: Int) {
   require excess(high, x) < half_step
     or (excess(high, x) == half_step and (is_even or exact < high * bit))
 
-  claim is_rounded(x, exact)
+  claim is_rounded(x, exact), exact != 0
 
   unit_of_sum(x.binade + least_exponent - 32, 32)
   center = x.significand << 32
@@ -58,4 +58,115 @@ proof fn quick_integer_is_right(x: Float40, n: Int, shift: Int) {
 
   unit_of_sum(-shift, shift)
   word_is_nearest(x, n << shift, n << shift, n * unit(0))
+}
+
+// Shifting a word right rounds it down.
+proof fn shift_rounds_down(word: Int, exponent: Int, distance: Int) {
+  spec shifted = word >> min(distance, 63)
+  spec exact = word * unit(exponent)
+  spec bit = unit(exponent + distance)
+
+  require -(1 << 63) <= word < 1 << 63, exponent >= grain_exponent, distance >= 0
+
+  claim shifted * bit <= exact < (shifted + 1) * bit
+  claim if distance <= 32 and word % (1 << 32) == 0 { exact == shifted * bit }
+
+  scale = 1 << distance
+  unit_of_sum(exponent, distance)
+  if distance > 63 { shift_of_sum(63, distance - 63) }
+  prove shifted * scale <= word < (shifted + 1) * scale
+  prove if distance <= 32 and word % (1 << 32) == 0 { word == shifted * scale }
+  scaling_keeps_order(shifted * scale, word, unit(exponent))
+  scaling_keeps_order(word, (shifted + 1) * scale, unit(exponent))
+}
+
+spec fn aligned_term(x: Float40, binade: Int) -> Int {
+  (Int(x.significand) << 32) >> min(max(binade - x.binade, 0), 63)
+}
+
+// A term of a sum is rounded down as it's aligned, except that -0 becomes -1.
+proof fn term_is_bracketed(x: Float40, binade: Int) {
+  spec term = aligned_term(x, binade)
+  spec bit = word_unit(binade)
+
+  require x.is_finite(), binade >= x.binade, binade >= -1
+
+  claim term * bit <= value(x) <= (term + 1) * bit
+  claim if binade - x.binade <= 32 { value(x) == term * bit }
+
+  value_of_fields(x)
+  if not x.is_zero() {
+    unit_of_sum(x.binade + least_exponent - 32, 32)
+    shift_rounds_down(Int(x.significand) << 32, x.binade + least_exponent - 32, binade - x.binade)
+  } else {
+    prove term == 0 or term == -1
+  }
+}
+
+spec fn are_aligned(terms: Aligned, a: Float40, b: Float40) -> Bool {
+  terms.binade == max(a.binade, b.binade)
+    and terms.left == aligned_term(a, terms.binade)
+    and terms.right == aligned_term(b, terms.binade)
+}
+
+// Bits only fall off a term that's under a quarter of the last place, so the sum isn't near a tie.
+proof fn quick_sum_is_right(x: Float40, a: Float40, b: Float40, terms: Aligned) {
+  spec sum = terms.left + terms.right
+
+  require are_aligned(terms, a, b), is_clear_of_ties(x, sum, terms.binade)
+
+  claim is_sum(x, a, b)
+
+  term_is_bracketed(a, terms.binade)
+  term_is_bracketed(b, terms.binade)
+  if (a.binade - b.binade).abs() <= 32 {
+    word_is_nearest(x, sum, sum, value(a) + value(b))
+  } else {
+    prove terms.left.abs() <= 1 << 30 or terms.right.abs() <= 1 << 30
+    word_is_nearest(x, sum, sum + 1, value(a) + value(b))
+  }
+}
+
+proof fn shifted_sum_is_right(
+  x: Float40,
+  a: Float40,
+  b: Float40,
+  terms: Aligned,
+  half: Int,
+  shift: Int,
+) {
+  spec sum = terms.left + terms.right
+
+  require are_aligned(terms, a, b), 0 <= shift < 64
+  require is_half_of(half, sum)
+  require x.binade == terms.binade + 1 - shift, is_normal(x.binade)
+  require is_normalized(half << shift), is_nearest_to_word(x, half << shift)
+
+  claim is_sum(x, a, b)
+
+  prove a.is_finite(), b.is_finite()
+  term_is_bracketed(a, terms.binade)
+  term_is_bracketed(b, terms.binade)
+  exact = value(a) + value(b)
+  bit = word_unit(x.binade)
+  unit_of_sum(terms.binade + least_exponent - 32, 1)
+  unit_of_sum(x.binade + least_exponent - 32, shift)
+  prove 2 * word_unit(terms.binade) == (1 << shift) * bit
+  if (a.binade - b.binade).abs() <= 31 {
+    prove terms.left % 2 == 0, terms.right % 2 == 0
+    prove exact == (half << shift) * bit
+    word_is_nearest(x, half << shift, half << shift, exact)
+  } else {
+    prove terms.left.abs() < 1 << 31 or terms.right.abs() < 1 << 31
+    prove shift == 1 or shift == 2
+    low = sum * shift
+    if (a.binade - b.binade).abs() == 32 {
+      prove exact == low * bit by { cases shift == 1 }
+      word_is_nearest(x, low, low, exact)
+    } else {
+      prove terms.left.abs() <= 1 << 30 or terms.right.abs() <= 1 << 30
+      prove low * bit <= exact <= (low + shift) * bit by { cases shift == 1 }
+      word_is_nearest(x, low, low + shift, exact)
+    }
+  }
 }

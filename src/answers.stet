@@ -2,6 +2,18 @@
 
 part of forty
 
+spec fn is_sum(x: Float40, a: Float40, b: Float40) -> Bool {
+  if a.is_nan() or b.is_nan() or (a.is_infinite() and b == a.neg()) { return x == nan }
+  if a.is_infinite() { return x == a }
+  if b.is_infinite() { return x == b }
+  is_rounded_sum(x, value(a) + value(b), a.is_sign_negative() and b.is_sign_negative())
+}
+
+// A sum that's exactly zero is +0, unless both of its terms are -0.
+spec fn is_rounded_sum(x: Float40, exact: Int, are_both_negative: Bool) -> Bool {
+  is_rounded(x, exact) and (exact != 0 or x.is_sign_negative() == are_both_negative)
+}
+
 spec fn is_product(x: Float40, a: Float40, b: Float40) -> Bool {
   is_negative = a.is_sign_negative() != b.is_sign_negative()
   if a.is_nan() or b.is_nan() { return x == nan }

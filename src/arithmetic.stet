@@ -5,28 +5,55 @@
 part of forty
 
 pub inline fn Float40.add(self, other: Float40) -> Float40 {
+  claim is_sum(result, self, other)
+
   // A sum is only zero if its terms cancel exactly.
   claim if @is_finite() and other.is_finite() { result.is_zero() == @is_equal(other.neg()) }
 
   // With 32 spare bits, nothing falls off the smaller term unless it's too small to matter.
   terms = aligned(Int(@significand) << 32, @binade, Int(other.significand) << 32, other.binade)
-  if sum_in_same_binade(terms) is some(sum) { return sum }
+  if sum_in_same_binade(terms) is some(sum) {
+    proof quick_sum_is_right(sum, self, other, terms)
+    return sum
+  }
 
   // The sum may carry, cancel or be a tie. Halving it makes room for a carry.
-  half = ((terms.left >> 1) + (terms.right >> 1)) | ((terms.left | terms.right) & 1)
+  half = halved_sum(terms.left, terms.right)
   if half != 0 {
     shift = spare_sign_bits(half)
-    if round_to_even(half <<% shift, terms.binade + 1 - shift) is some(sum) { return sum }
+    if round_to_even(half <<% shift, terms.binade + 1 - shift) is some(sum) {
+      proof shifted_sum_is_right(sum, self, other, terms, half, shift)
+      return sum
+    }
   }
 
   general_add(self, other)
 }
 
-pub inline fn Float40.sub(self, other: Float40) -> Float40 { @add(other.neg()) }
+pub inline fn Float40.sub(self, other: Float40) -> Float40 {
+  claim is_sum(result, self, other.neg())
+
+  @add(other.neg())
+}
+
+// Half of a sum, which ends in a sticky bit if the sum is odd.
+inline fn halved_sum(left: Int, right: Int) -> Int {
+  proved require left % 2 == 0 or right % 2 == 0
+  claim is_half_of(result, left + right)
+
+  ((left >> 1) + (right >> 1)) | ((left | right) & 1)
+}
+
+spec fn is_half_of(half: Int, sum: Int) -> Bool {
+  2 * half == sum or (half % 2 != 0 and (2 * half - sum).abs() == 1)
+}
 
 // Most sums stay in the binade of their larger term. Guessing so lets a chain of sums run ahead,
 // without waiting for each one's leading zeros to be counted.
 inline fn sum_in_same_binade(terms: Aligned) -> Float40? {
+  spec sum = terms.left + terms.right
+  claim if result is some(x) { is_clear_of_ties(x, sum, terms.binade) }
+
   // Terms of about the same size leave it too often for the tests below to be predicted.
   if -2 <= terms.gap <= 2 { return none }
 

@@ -4,6 +4,7 @@
 part of forty
 
 fn general_add(a: Float40, b: Float40) -> Float40 {
+  claim is_sum(result, a, b)
   claim if a.is_finite() and b.is_finite() { result.is_zero() == a.is_equal(b.neg()) }
 
   if not (a.is_ordinary() & b.is_ordinary()) { return add_special(a, b) }
@@ -14,11 +15,21 @@ fn general_add(a: Float40, b: Float40) -> Float40 {
   proof fields_are_in_order(a, b)
   proof fields_are_in_order(b, a)
   prove (first == second) == (a.abs() == b.abs())
+  proof encoded_value(a)
+  proof encoded_value(b)
   round_sum(a.is_sign_negative(), first, b.is_sign_negative(), second)
 }
 
 // The sum, when at least one term is zero, infinite or a NaN.
 fn add_special(a: Float40, b: Float40) -> Float40 {
+  proved require not (a.is_ordinary() and b.is_ordinary())
+  claim is_sum(result, a, b) by {
+    value_of_fields(a)
+    value_of_fields(b)
+    if result.is_finite() { number_is_rounded(result) }
+    value_of_fields(result)
+  }
+
   if a.is_nan() or b.is_nan() { return nan }
   if a == b.neg() {
     return if a.is_zero() { zero } else { nan }
@@ -44,16 +55,48 @@ inline fn Float40.as_encoded(self) -> Scaled {
   }
 }
 
-// Adds two terms of up to 63 bits, which leaves room for a carry.
+// Each term has up to 63 bits, which leaves room for a carry, and ends in a 0. One that has the
+// higher exponent has all 63.
+spec fn are_ready_to_add(a: Scaled, b: Scaled) -> Bool {
+  0 < a.significand < 1 << 63
+    and a.significand % 2 == 0
+    and grain_exponent + 63 <= a.exponent <= 1000
+    and 0 < b.significand < 1 << 63
+    and b.significand % 2 == 0
+    and grain_exponent + 63 <= b.exponent <= 1000
+    and (a.exponent <= b.exponent or a.significand >= 1 << 62)
+    and (b.exponent <= a.exponent or b.significand >= 1 << 62)
+}
+
 inline fn round_sum(is_a_negative: Bool, a: Scaled, is_b_negative: Bool, b: Scaled) -> Float40 {
+  spec exact = with_sign(is_a_negative, a.value()) + with_sign(is_b_negative, b.value())
+  proved require are_ready_to_add(a, b)
+  claim is_rounded_sum(result, exact, is_a_negative and is_b_negative)
+
   exponent = max(a.exponent, b.exponent)
   left = shift_sticky(a.significand, exponent - a.exponent)
   right = shift_sticky(b.significand, exponent - b.exponent)
 
   are_opposed = is_a_negative != is_b_negative
   total = add_or_subtract(max(left, right), min(left, right), are_opposed)
+  proof {
+    if a.exponent >= b.exponent {
+      sum_stands_for(a, b, are_opposed)
+    } else {
+      sum_stands_for(b, a, are_opposed)
+    }
+
+    zero_is_rounded(zero)
+  }
+
+  prove stands_for(total, exponent, exact.abs()), (exact == 0) == (total == 0)
   if total == 0 { return zero }
-  round(is_b_negative != (are_opposed & (left > right)), total, exponent)
+
+  is_negative = is_b_negative != (are_opposed & (left > right))
+  prove exact == with_sign(is_negative, exact.abs())
+  sum = round(is_negative, total, exponent)
+  proof sticky_bit_is_enough(sum, is_negative, total, exponent, exact.abs())
+  sum
 }
 
 // `simd` keeps this from being inlined, which would stop a loop of products from being vectorized.

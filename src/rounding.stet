@@ -6,6 +6,8 @@ part of forty
 // The value significand * 2^exponent.
 data Scaled { significand: u64, exponent: Int }
 
+spec fn Scaled.value(self) -> Int { @significand * unit(@exponent) }
+
 // An ordinary number's absolute value, with a significand of 31 bits.
 inline fn Float40.unpack(self) -> Scaled {
   Scaled { significand: u64(@magnitude()), exponent: Int(@binade) + least_exponent }

@@ -16,18 +16,28 @@ const widest_gap = 2 * infinite_binade - zero_binade
 // How far to shift each term, for each difference of binades, with the left one's count in the low
 // byte. One load takes the place of ten instructions, and ordinary numbers only touch a few cache
 // lines in the middle.
-const shifts_by_gap: List<u16> =
-  List.filled_by(2 * widest_gap + 1, at => shifts_for(at - widest_gap))
+const shifts_by_gap: ShiftTable = shift_table()
+
+type ShiftTable { entries: List<u16> } where entries.size == 2 * widest_gap + 1
+  claim every at, entry in @entries { entry == shifts_for(at - widest_gap) }
+
+fn shift_table() -> ShiftTable {
+  ShiftTable { entries: List.filled_by(2 * widest_gap + 1, at => shifts_for(at - widest_gap)) }
+}
 
 // A shift of 63 leaves only the sign, as any longer one would.
 fn shifts_for(gap: Int) -> u16 { u16((-gap).clamp(0, 63) + (gap.clamp(0, 63) << 8)) }
 
 inline fn aligned(left: Int, left_binade: Int, right: Int, right_binade: Int) -> Aligned {
   require -widest_gap <= left_binade - right_binade <= widest_gap
-  claim if left_binade == right_binade { result.left == left and result.right == right }
+  claim result.binade == max(left_binade, right_binade), result.gap == left_binade - right_binade
+  claim result.left == left >> min(result.binade - left_binade, 63)
+  claim result.right == right >> min(result.binade - right_binade, 63)
 
   gap = left_binade - right_binade
-  shifts = shifts_by_gap[widest_gap + gap]
+  shifts = shifts_by_gap.entries[widest_gap + gap]
+  prove shifts == shifts_for(gap)
+  prove shifts & 63 == (-gap).clamp(0, 63), (shifts >> 8) & 63 == gap.clamp(0, 63)
   Aligned {
     left: left >> Int(shifts & 63),
     right: right >> Int((shifts >> 8) & 63),
@@ -39,10 +49,15 @@ inline fn aligned(left: Int, left_binade: Int, right: Int, right_binade: Int) ->
 // Whether a word's significand has all of its 31 bits.
 spec fn is_full(word: Int) -> Bool { word >= 1 << 62 or word <= -(1 << 62) }
 
+// Whether a word fits an Int with no spare sign bits. It's then still full if 1 is added to it.
+spec fn is_normalized(word: Int) -> Bool {
+  1 << 62 <= word < 1 << 63 or -(1 << 63) <= word < -(1 << 62)
+}
+
 // How far a word that isn't zero can be shifted left without changing its sign.
 inline fn spare_sign_bits(word: Int) -> Int {
   claim 0 <= result <= 64, (result == 64) == (word == 0)
-  claim if word != 0 { is_full(word <<% result) } by bits
+  claim if word != 0 { is_normalized(word <<% result) } by bits
   claim if word != 0 { word <<% result == word << result } by bits
 
   (word ^ (word <<% 1)).leading_zeros()
@@ -65,6 +80,13 @@ spec fn excess(word: Int, x: Float40) -> Int { word - (x.significand << 32) }
 spec fn is_nearest_to_word(x: Float40, word: Int) -> Bool {
   miss = excess(word, x).abs()
   miss < half_step or (miss == half_step and x.significand % 2 == 0)
+}
+
+spec fn is_clear_of_ties(x: Float40, word: Int, binade: Int) -> Bool {
+  x.binade == binade
+    and is_normal(binade)
+    and excess(word, x).abs() < half_step
+    and is_normalized(word)
 }
 
 // Rounds a word to the nearest number. It's none if that isn't a normal number in the same binade.

@@ -47,7 +47,11 @@ pub proof fn only_equal_numbers_differ_by_zero(a: Float40, b: Float40) {
   claim (value(a.sub(b)) == 0) == (value(a) == value(b))
 
   comparison_goes_by_value(a, b)
+  prove a.sub(b).is_zero() == a.is_equal(b)
+  only_zeros_have_no_value(a.sub(b))
 }
+
+proof fn only_zeros_have_no_value(x: Float40) { claim (value(x) == 0) == x.is_zero() }
 
 pub proof fn a_nan_is_never_lost(x: Float40, a: Float40, b: Float40) {
   require is_nan(x)

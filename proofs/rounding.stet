@@ -127,3 +127,23 @@ proof fn encoded_value(x: Float40) {
   unit_of_sum(encoded.exponent, 32)
   binade_is_even(encoded.exponent - least_exponent + 32, encoded.significand >> 32)
 }
+
+proof fn widening_keeps_value(narrow: Scaled, wide: Scaled) {
+  require grain_exponent <= wide.exponent <= narrow.exponent < wide.exponent + 64
+  require wide.significand == narrow.significand << (narrow.exponent - wide.exponent)
+  require narrow.significand < 1 << 62 <= wide.significand
+  claim wide.value() == narrow.value(), wide.significand % 2 == 0
+
+  unit_of_sum(wide.exponent, narrow.exponent - wide.exponent)
+}
+
+proof fn unpacked_values(a: Float40, b: Float40) {
+  spec is_negative = a.is_sign_negative() != b.is_sign_negative()
+
+  require a.is_ordinary(), b.is_ordinary()
+
+  claim product_value(a, b) == with_sign(is_negative, exact_product(a, b).value())
+  claim exact_product(a, b).value() > 0
+
+  product_of_fields(a, b)
+}

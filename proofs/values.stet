@@ -139,3 +139,10 @@ proof fn zero_is_rounded(x: Float40) {
   number_is_rounded(x)
   value_of_fields(x)
 }
+
+proof fn only_zero_is_rounded_from_zero(x: Float40) {
+  claim if is_rounded(x, 0) { x.is_zero() }
+
+  unfold is_rounded(x, 0)
+  if x.unsigned_bits() > 0 { next_value_is_larger(x.unsigned_bits() - 1) }
+}

@@ -69,6 +69,7 @@ proof fn shift_rounds_down(word: Int, exponent: Int, distance: Int) {
   require -(1 << 63) <= word < 1 << 63, exponent >= grain_exponent, distance >= 0
 
   claim shifted * bit <= exact < (shifted + 1) * bit
+  claim if distance == 0 { exact == shifted * bit }
   claim if distance <= 32 and word % (1 << 32) == 0 { exact == shifted * bit }
 
   scale = 1 << distance
@@ -169,4 +170,74 @@ proof fn shifted_sum_is_right(
       word_is_nearest(x, low, low + shift, exact)
     }
   }
+}
+
+// A word that was rounded down before it was shifted left is short by less than 2^shift. That can't
+// take it past a tie, which is a multiple of that as well.
+proof fn shortfall_stops_at_tie(x: Float40, sum: Int, shift: Int) {
+  require 0 <= shift < 32, is_normalized(sum << shift), excess(sum << shift, x) < half_step
+  claim excess((sum + 1) << shift, x) <= half_step
+  claim (sum + 1) << shift <= if sum > 0 { 1 << 63 } else { -(1 << 62) }
+
+  cases shift
+}
+
+proof fn quick_fusion_is_right(
+  x: Float40,
+  a: Float40,
+  b: Float40,
+  addend: Float40,
+  terms: Aligned,
+  shift: Int,
+) {
+  spec product = Int(a.significand) * b.significand
+  spec sum = terms.left + terms.right
+
+  require terms.binade == max(product_binade(a, b), addend.binade)
+  require terms.left == product >> min(terms.binade - product_binade(a, b), 63)
+  require terms.right == (Int(addend.significand) << 31) >> min(terms.binade - addend.binade, 63)
+  require 0 <= shift < 32, x.binade == terms.binade + 1 - shift, is_normal(x.binade)
+  require is_normalized(sum << shift), -half_step < excess(sum << shift, x) < half_step - 8
+
+  claim is_fused(x, a, b, addend)
+
+  prove 1 << 60 <= product.abs() < 1 << 62
+  prove a.is_finite(), b.is_finite(), addend.is_finite()
+  exponent = terms.binade + least_exponent - 31
+  exact = product_value(a, b) + value(addend)
+  product_of_fields(a, b)
+  value_of_fields(addend)
+  if a.is_ordinary() and b.is_ordinary() {
+    shift_rounds_down(
+      product,
+      product_binade(a, b) + least_exponent - 31,
+      terms.binade - product_binade(a, b),
+    )
+  }
+
+  if addend.is_ordinary() {
+    unit_of_sum(addend.binade + least_exponent - 31, 31)
+    shift_rounds_down(
+      Int(addend.significand) << 31,
+      addend.binade + least_exponent - 31,
+      terms.binade - addend.binade,
+    )
+  }
+
+  // A zero is aligned to 0 or to -1, so the sum can be short by a whole 1. But nothing cancels
+  // then.
+  if not (a.is_ordinary() and b.is_ordinary() and addend.is_ordinary()) {
+    prove sum.abs() >= (1 << 60) - 1
+    prove shift <= 3
+    prove excess((sum + 1) << shift, x) < half_step
+    prove sum * unit(exponent) <= exact <= (sum + 1) * unit(exponent)
+  } else {
+    prove sum * unit(exponent) <= exact < (sum + 1) * unit(exponent)
+  }
+
+  unit_of_sum(exponent - shift, shift)
+  shortfall_stops_at_tie(x, sum, shift)
+  prove sum * unit(exponent) == (sum << shift) * word_unit(x.binade)
+  prove (sum + 1) * unit(exponent) == ((sum + 1) << shift) * word_unit(x.binade)
+  word_is_nearest(x, sum << shift, (sum + 1) << shift, exact)
 }

@@ -24,7 +24,19 @@ spec fn is_product(x: Float40, a: Float40, b: Float40) -> Bool {
   is_rounded(x, product_value(a, b)) and x.is_sign_negative() == is_negative
 }
 
-// The shift takes it from square grains back to grains, and loses nothing.
+spec fn is_fused(x: Float40, a: Float40, b: Float40, addend: Float40) -> Bool {
+  is_negative = a.is_sign_negative() != b.is_sign_negative()
+  if a.is_nan() or b.is_nan() or addend.is_nan() { return x == nan }
+  if a.is_infinite() or b.is_infinite() {
+    product = infinity.negated_if(is_negative)
+    return x == if a.is_zero() or b.is_zero() or addend == product.neg() { nan } else { product }
+  }
+
+  if addend.is_infinite() { return x == addend }
+  is_rounded_sum(x, product_value(a, b) + value(addend), is_negative and addend.is_sign_negative())
+}
+
+// The division takes it from square grains back to grains, and loses nothing.
 spec fn product_value(a: Float40, b: Float40) -> Int {
   opaque
 

@@ -118,7 +118,7 @@ inline fn scaled_quotient(top: Int, bottom: Int) -> Int {
 
 // self * factor + addend, rounded once.
 pub inline fn Float40.mul_add(self, factor: Float40, addend: Float40) -> Float40 {
-  claim if @is_nan() or factor.is_nan() or addend.is_nan() { result == nan }
+  claim is_fused(result, self, factor, addend)
 
   // Each term has at most 62 bits, which leaves room for a carry. Either may be the larger, so no
   // guess at the answer's binade would pay.
@@ -131,6 +131,7 @@ pub inline fn Float40.mul_add(self, factor: Float40, addend: Float40) -> Float40
   // What fell off the smaller term is less than the sum's last bit. Unless so much has canceled
   // that this is above the guard bit, it could only break a tie.
   if shift < 32 and round_unless_tied(sum <<% shift, terms.binade + 1 - shift) is some(answer) {
+    proof quick_fusion_is_right(answer, self, factor, addend, terms, shift)
     return answer
   }
 

@@ -146,7 +146,7 @@ fn div_special(is_negative: Bool, a: Float40, b: Float40) -> Float40 {
 }
 
 fn general_mul_add(a: Float40, b: Float40, addend: Float40) -> Float40 {
-  claim if a.is_nan() or b.is_nan() or addend.is_nan() { result == nan }
+  claim is_fused(result, a, b, addend)
 
   if not (a.is_ordinary() & b.is_ordinary() & addend.is_ordinary()) {
     return mul_add_special(a, b, addend)
@@ -157,11 +157,24 @@ fn general_mul_add(a: Float40, b: Float40, addend: Float40) -> Float40 {
   // leading bit cancels, and the sticky bit stays far below the guard bit.
   product = exact_product(a, b).widened_to(63)
   term = addend.unpack().widened_to(63)
+  proof widening_keeps_value(exact_product(a, b), product)
+  proof widening_keeps_value(addend.unpack(), term)
+  proof unpacked_values(a, b)
+  proof value_of_fields(addend)
   round_sum(a.is_sign_negative() != b.is_sign_negative(), product, addend.is_sign_negative(), term)
 }
 
 // The same, when at least one operand is zero, infinite or a NaN.
 fn mul_add_special(a: Float40, b: Float40, addend: Float40) -> Float40 {
+  proved require not (a.is_ordinary() and b.is_ordinary() and addend.is_ordinary())
+  claim is_fused(result, a, b, addend)
+
+  proof value_of_fields(addend)
+  proof if a.is_finite() and b.is_finite() { product_of_fields(a, b) }
+  proof if a.is_ordinary() and b.is_ordinary() { unpacked_values(a, b) }
+  proof only_zero_is_rounded_from_zero(general_mul(a, b))
+  proof value_of_fields(general_mul(a, b))
+
   // Here the product is exact, so the addition is the only rounding.
   if not (a.is_ordinary() and b.is_ordinary()) { return general_add(general_mul(a, b), addend) }
 

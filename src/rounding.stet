@@ -18,6 +18,7 @@ inline fn Scaled.widened_to(self, width: Int) -> Scaled {
   require 1 <= width <= 64, 0 < @significand, @significand.leading_zeros() >= 64 - width
   claim result.significand >> (width - 1) == 1
   claim @exponent - 64 < result.exponent <= @exponent
+  claim result.significand == @significand << (@exponent - result.exponent)
 
   shift = width - 64 + @significand.leading_zeros()
   Scaled { significand: @significand << shift, exponent: @exponent - shift }

@@ -26,6 +26,7 @@ part src/answers
 part proofs/values
 part proofs/rounding
 part proofs/words
+part proofs/quotients
 
 const fraction_width = 30
 const bias = 255

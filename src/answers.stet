@@ -24,6 +24,16 @@ spec fn is_product(x: Float40, a: Float40, b: Float40) -> Bool {
   is_rounded(x, product_value(a, b)) and x.is_sign_negative() == is_negative
 }
 
+spec fn is_quotient(x: Float40, a: Float40, b: Float40) -> Bool {
+  is_negative = a.is_sign_negative() != b.is_sign_negative()
+  if a.is_nan() or b.is_nan() { return x == nan }
+  if (a.is_zero() and b.is_zero()) or (a.is_infinite() and b.is_infinite()) { return x == nan }
+  if a.is_infinite() or b.is_zero() { return x == infinity.negated_if(is_negative) }
+  if a.is_zero() or b.is_infinite() { return x == zero.negated_if(is_negative) }
+  is_nearest_ratio(x.unsigned_bits(), value(a).abs() * unit(0), value(b).abs())
+    and x.is_sign_negative() == is_negative
+}
+
 spec fn is_fused(x: Float40, a: Float40, b: Float40, addend: Float40) -> Bool {
   is_negative = a.is_sign_negative() != b.is_sign_negative()
   if a.is_nan() or b.is_nan() or addend.is_nan() { return x == nan }

@@ -85,6 +85,8 @@ inline fn product_binade(a: Float40, b: Float40) -> Int {
 }
 
 pub inline fn Float40.div(self, divisor: Float40) -> Float40 {
+  claim is_quotient(result, self, divisor)
+
   // The quotient has a guard bit, and maybe a round bit too.
   spare_bits = 1 + Int(@magnitude() >= divisor.magnitude())
   binade = Int(@binade) - divisor.binade - least_exponent - 32 + spare_bits
@@ -97,14 +99,22 @@ pub inline fn Float40.div(self, divisor: Float40) -> Float40 {
   quotient = scaled_quotient(@magnitude(), divisor.magnitude())
   flip = (Int(@significand) ^ divisor.significand) >> 63
   signed = quotient ^ flip
-  prove signed == quotient or signed == -quotient - 1
+  spec is_negative = @is_sign_negative() != divisor.is_sign_negative()
+  prove signed == if is_negative { -quotient - 1 } else { quotient }
   significand = (signed + spare_bits) >> spare_bits
   prove hidden_bit <= significand.abs() < 2 * hidden_bit
-  Float40 { significand: i32(significand), binade: i32(binade) }
+  prove significand == with_sign(is_negative, (quotient + spare_bits) >> spare_bits) by {
+    cases spare_bits == 1
+  }
+
+  answer = Float40 { significand: i32(significand), binade: i32(binade) }
+  proof quick_quotient_is_right(answer, self, divisor, spare_bits)
+  answer
 }
 
 inline fn scaled_quotient(top: Int, bottom: Int) -> Int {
   proved require hidden_bit <= top < 2 * hidden_bit, hidden_bit <= bottom < 2 * hidden_bit
+  claim result == (top << 32) / bottom
 
   // It's never so near a power of two that it rounds up to the next binade.
   claim if top >= bottom {

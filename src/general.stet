@@ -127,6 +127,8 @@ inline fn exact_product(a: Float40, b: Float40) -> Scaled {
 }
 
 fn general_div(a: Float40, b: Float40) -> Float40 {
+  claim is_quotient(result, a, b)
+
   is_negative = a.is_sign_negative() != b.is_sign_negative()
   if not (a.is_ordinary() & b.is_ordinary()) { return div_special(is_negative, a, b) }
 
@@ -136,7 +138,12 @@ fn general_div(a: Float40, b: Float40) -> Float40 {
   bottom = b.unpack()
   quotient = top.significand / bottom.significand
   is_inexact = top.significand % bottom.significand != 0
-  round(is_negative, (quotient << 1) | u64(is_inexact), top.exponent - bottom.exponent - 1)
+  word = (quotient << 1) | u64(is_inexact)
+  prove top.significand == a.magnitude() << 33, top.exponent == a.binade + least_exponent - 33
+  prove word == sticky_quotient(a.magnitude() << 33, b.magnitude())
+  answer = round(is_negative, word, top.exponent - bottom.exponent - 1)
+  proof quotient_is_right(answer, a, b, 33)
+  answer
 }
 
 // The quotient, when at least one operand is zero, infinite or a NaN.

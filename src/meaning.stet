@@ -51,6 +51,13 @@ spec fn is_nearest(code: Int, size: Int) -> Bool {
   is_within(code, 2 * size - boundary(code - 1), boundary(code) - 2 * size)
 }
 
+// The same for top / bottom, which compares with a boundary as top does with bottom times that.
+spec fn is_nearest_ratio(code: Int, top: Int, bottom: Int) -> Bool {
+  opaque
+
+  is_within(code, 2 * top - boundary(code - 1) * bottom, boundary(code) * bottom - 2 * top)
+}
+
 // Whether x is the exact answer rounded to the nearest number, with ties to even. It isn't a NaN,
 // and it has the answer's sign even if it's zero.
 spec fn is_rounded(x: Float40, exact: Int) -> Bool {

@@ -27,6 +27,7 @@ part proofs/values
 part proofs/rounding
 part proofs/words
 part proofs/quotients
+part proofs/roots
 
 const fraction_width = 30
 const bias = 255

@@ -65,9 +65,9 @@ pub proof fn only_finite_numbers_become_integers(x: Float40) {
   claim x.to_int() is none, x.round_to_int() is none
 }
 
-pub data Answers { numbers: [Float40; 8], order: Comparison, tests: [Bool; 3], integers: [Int?; 2] }
+pub data Answers { numbers: [Float40; 9], order: Comparison, tests: [Bool; 3], integers: [Int?; 2] }
 
-// This does every operation but sqrt, so that its claims cover them all.
+// This does every operation, so that its claims cover them all.
 pub fn operations_are_safe(a: Float40, b: Float40, c: Float40, n: Int) -> Answers {
   claim never allocates
   claim terminates
@@ -80,6 +80,7 @@ pub fn operations_are_safe(a: Float40, b: Float40, c: Float40, n: Int) -> Answer
       a.mul(b),
       a.div(b),
       a.mul_add(b, c),
+      a.sqrt(),
       a.neg(),
       a.abs(),
       forty.from_int(n),
@@ -88,14 +89,6 @@ pub fn operations_are_safe(a: Float40, b: Float40, c: Float40, n: Int) -> Answer
     tests: [a.is_equal(b), a.is_less(b), a.is_at_most(b)],
     integers: [a.to_int(), a.round_to_int()],
   }
-}
-
-// That sqrt never panics is left to test/every_root.stet, which tries every significand.
-pub fn sqrt_is_safe(a: Float40) -> Float40 {
-  claim never allocates
-  claim terminates
-
-  a.sqrt()
 }
 
 // That a polynomial never panics is left to the tests.

@@ -46,6 +46,12 @@ spec fn is_fused(x: Float40, a: Float40, b: Float40, addend: Float40) -> Bool {
   is_rounded_sum(x, product_value(a, b) + value(addend), is_negative and addend.is_sign_negative())
 }
 
+spec fn is_root(x: Float40, a: Float40) -> Bool {
+  if a.is_zero() or a == infinity { return x == a }
+  if a.is_nan() or a.is_sign_negative() { return x == nan }
+  is_nearest_root(x.unsigned_bits(), value(a) * unit(0)) and not x.is_sign_negative()
+}
+
 // The division takes it from square grains back to grains, and loses nothing.
 spec fn product_value(a: Float40, b: Float40) -> Int {
   opaque

@@ -22,7 +22,7 @@ fn general_add(a: Float40, b: Float40) -> Float40 {
 
 // The sum, when at least one term is zero, infinite or a NaN.
 fn add_special(a: Float40, b: Float40) -> Float40 {
-  proved require not (a.is_ordinary() and b.is_ordinary())
+  require not (a.is_ordinary() and b.is_ordinary())
   claim is_sum(result, a, b) by {
     value_of_fields(a)
     value_of_fields(b)
@@ -173,7 +173,7 @@ fn general_mul_add(a: Float40, b: Float40, addend: Float40) -> Float40 {
 
 // The same, when at least one operand is zero, infinite or a NaN.
 fn mul_add_special(a: Float40, b: Float40, addend: Float40) -> Float40 {
-  proved require not (a.is_ordinary() and b.is_ordinary() and addend.is_ordinary())
+  require not (a.is_ordinary() and b.is_ordinary() and addend.is_ordinary())
   claim is_fused(result, a, b, addend)
 
   proof value_of_fields(addend)

@@ -58,6 +58,15 @@ spec fn is_nearest_ratio(code: Int, top: Int, bottom: Int) -> Bool {
   is_within(code, 2 * top - boundary(code - 1) * bottom, boundary(code) * bottom - 2 * top)
 }
 
+// The same for the root of a number of square grains.
+spec fn is_nearest_root(code: Int, square: Int) -> Bool {
+  opaque
+
+  below = boundary(code - 1)
+  above = boundary(code)
+  is_within(code, 4 * square - below * below, above * above - 4 * square)
+}
+
 // Whether x is the exact answer rounded to the nearest number, with ties to even. It isn't a NaN,
 // and it has the answer's sign even if it's zero.
 spec fn is_rounded(x: Float40, exact: Int) -> Bool {

@@ -19,7 +19,11 @@ const widest_gap = 2 * infinite_binade - zero_binade
 const shifts_by_gap: ShiftTable = shift_table()
 
 type ShiftTable { entries: List<u16> } where entries.size == 2 * widest_gap + 1
-  claim every at, entry in @entries { entry == shifts_for(at - widest_gap) }
+  claim every at, entry in @entries { holds_shifts(entry, at - widest_gap) }
+
+spec fn holds_shifts(entry: Int, gap: Int) -> Bool {
+  entry % 256 == min(max(-gap, 0), 63) and entry / 256 == min(max(gap, 0), 63)
+}
 
 fn shift_table() -> ShiftTable {
   ShiftTable { entries: List.filled_by(2 * widest_gap + 1, at => shifts_for(at - widest_gap)) }
@@ -36,7 +40,7 @@ inline fn aligned(left: Int, left_binade: Int, right: Int, right_binade: Int) ->
 
   gap = left_binade - right_binade
   shifts = shifts_by_gap.entries[widest_gap + gap]
-  prove shifts == shifts_for(gap)
+  prove holds_shifts(shifts, gap)
   prove shifts & 63 == (-gap).clamp(0, 63), (shifts >> 8) & 63 == gap.clamp(0, 63)
   Aligned {
     left: left >> Int(shifts & 63),

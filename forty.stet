@@ -28,6 +28,7 @@ part proofs/rounding
 part proofs/words
 part proofs/quotients
 part proofs/roots
+part proofs/integers
 
 const fraction_width = 30
 const bias = 255

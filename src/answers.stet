@@ -52,6 +52,20 @@ spec fn is_root(x: Float40, a: Float40) -> Bool {
   is_nearest_root(x.unsigned_bits(), value(a) * unit(0)) and not x.is_sign_negative()
 }
 
+// Numbers near the limits are whole, so it makes no difference how they'd be rounded.
+spec fn fits_an_int(x: Float40) -> Bool {
+  x.is_finite() and -(1 << 63) * unit(0) <= value(x) < (1 << 63) * unit(0)
+}
+
+spec fn is_whole_part(n: Int, x: Float40) -> Bool {
+  0 <= with_sign(x.is_sign_negative(), value(x) - n * unit(0)) < unit(0)
+}
+
+spec fn is_nearest_integer(n: Int, x: Float40) -> Bool {
+  miss = 2 * (value(x) - n * unit(0)).abs()
+  miss < unit(0) or (miss == unit(0) and n % 2 == 0)
+}
+
 // The division takes it from square grains back to grains, and loses nothing.
 spec fn product_value(a: Float40, b: Float40) -> Int {
   opaque

@@ -33,26 +33,39 @@ pub inline fn from_int(n: Int) -> Float40 {
 
 // Drops the fraction, so -2.9 gives -2. It's none for a NaN, or if the answer doesn't fit an Int.
 pub inline fn Float40.to_int(self) -> Int? {
+  claim (result is not none) == fits_an_int(self)
+  claim if result is some(n) { is_whole_part(n, self) }
+
   if @binade > unit_binade { return @large_to_int() }
 
   // A shift rounds down. Taking 1 off before it and adding 1 after makes it round up instead.
   sign = Int(@significand) >> 63
-  ((@significand + sign) >> min(unit_binade - Int(@binade), 63)) - sign
+  whole = ((@significand + sign) >> min(unit_binade - Int(@binade), 63)) - sign
+  proof whole_part_is_right(whole, self)
+  whole
 }
 
 // The nearest integer, with ties to even, so 2.5 gives 2 and 3.5 gives 4. It's none for a NaN, or
 // if the answer doesn't fit an Int.
 pub inline fn Float40.round_to_int(self) -> Int? {
+  claim (result is not none) == fits_an_int(self)
+  claim if result is some(n) { is_nearest_integer(n, self) }
+
   if @binade > unit_binade { return @large_to_int() }
 
   // Bits only fall off the word if the number is under a quarter.
   word = (Int(@significand) << 32) >> min(unit_binade - Int(@binade), 63)
-  (word + increment_to_even(word)) >> 32
+  nearest_whole = (word + increment_to_even(word)) >> 32
+  proof nearest_integer_is_right(nearest_whole, self)
+  nearest_whole
 }
 
 inline fn Float40.large_to_int(self) -> Int? {
   require @binade > unit_binade
+  claim (result is not none) == fits_an_int(self)
+  claim if result is some(n) { value(self) == n * unit(0) }
 
+  proof large_number_is_whole(self)
   shift = Int(@binade) - unit_binade
   if shift <= 32 { return Int(@significand) << shift }
   if shift == 33 and @significand == -hidden_bit { Int.min_value() } else { none }

@@ -2,6 +2,8 @@
 
 import ./forty { Bits, Comparison, Float40, Polynomial }
 
+part proofs/laws
+
 // A number's true value, as a count of the smallest subnormal. This is the format's definition. An
 // infinity comes out beyond every finite number.
 spec fn value(x: Float40) -> Int {
@@ -15,6 +17,80 @@ spec fn unsigned_value(exponent: Int, fraction: Int) -> Int {
 
 spec fn is_finite(x: Float40) -> Bool { Int(x.bits()) % (1 << 39) < 511 << 30 }
 spec fn is_nan(x: Float40) -> Bool { Int(x.bits()) % (1 << 39) > 511 << 30 }
+spec fn is_infinite(x: Float40) -> Bool { not is_finite(x) and not is_nan(x) }
+spec fn is_negative(x: Float40) -> Bool { x.bits() >= 1 << 39 }
+
+// The value of 1.
+spec fn whole() -> Int { 1 << 284 }
+
+// Whether x is a better answer than its rival, when the exact one is top / bottom. It has to be
+// nearer, or as near and even. This is worded apart from src/meaning.stet, so that a slip there
+// wouldn't go unnoticed.
+spec fn beats(x: Float40, rival: Float40, top: Int, bottom: Int) -> Bool {
+  miss = (value(x) * bottom - top).abs()
+  rival_miss = (value(rival) * bottom - top).abs()
+  not is_nan(x)
+    and (value(x) == value(rival)
+      or miss < rival_miss
+      or (miss == rival_miss and x.bits() % 2 == 0))
+}
+
+// Whether x is an infinity just when top / bottom is half a step or more past the largest number.
+// It has the right sign too, even if it's a zero.
+spec fn shows_overflow(x: Float40, top: Int, bottom: Int) -> Bool {
+  is_infinite(x) == (top.abs() >= ((1 << 256) - (1 << 224)) * whole() * bottom.abs())
+    and (top == 0 or is_negative(x) == ((top < 0) != (bottom < 0)))
+}
+
+pub proof fn no_number_is_nearer(a: Float40, b: Float40, c: Float40, n: Int, rival: Float40) {
+  require is_finite(a), is_finite(b), is_finite(c), not is_nan(rival)
+  claim beats(a.add(b), rival, value(a) + value(b), 1)
+  claim beats(a.sub(b), rival, value(a) - value(b), 1)
+  claim beats(a.mul(b), rival, value(a) * value(b), whole())
+  claim beats(a.mul_add(b, c), rival, value(a) * value(b) + value(c) * whole(), whole())
+  claim if value(b) != 0 { beats(a.div(b), rival, value(a) * whole(), value(b)) }
+  claim beats(forty.from_int(n), rival, n * whole(), 1)
+
+  sum_is_best(a, b, rival)
+  difference_is_best(a, b, rival)
+  product_is_best(a, b, rival)
+  fusion_is_best(a, b, c, rival)
+  if value(b) != 0 { quotient_is_best(a, b, rival) }
+  integer_is_best(n, rival)
+}
+
+// The true root is on the answer's side of the midpoint between it and any rival.
+pub proof fn no_root_is_nearer(a: Float40, rival: Float40) {
+  spec root = value(a.sqrt())
+  spec twice_midpoint = root + value(rival)
+
+  require is_finite(a), value(a) >= 0, not is_nan(rival), value(rival) >= 0
+
+  claim is_finite(a.sqrt()), root >= 0
+  claim if value(rival) > root { 4 * value(a) * whole() <= twice_midpoint * twice_midpoint }
+  claim if value(rival) < root { 4 * value(a) * whole() >= twice_midpoint * twice_midpoint }
+
+  root_is_best(a, rival)
+}
+
+pub proof fn an_overflow_gives_an_infinity(a: Float40, b: Float40, c: Float40) {
+  require is_finite(a), is_finite(b), is_finite(c)
+  claim shows_overflow(a.add(b), value(a) + value(b), 1)
+  claim shows_overflow(a.sub(b), value(a) - value(b), 1)
+  claim shows_overflow(a.mul(b), value(a) * value(b), whole())
+  claim shows_overflow(a.mul_add(b, c), value(a) * value(b) + value(c) * whole(), whole())
+  claim if value(b) != 0 { shows_overflow(a.div(b), value(a) * whole(), value(b)) }
+  claim if value(b) == 0 and value(a) != 0 { is_infinite(a.div(b)) }
+
+  sum_is_best(a, b, a)
+  difference_is_best(a, b, a)
+  product_is_best(a, b, a)
+  fusion_is_best(a, b, c, a)
+  if value(b) != 0 { quotient_is_best(a, b, a) }
+  meanings_agree(a)
+  meanings_agree(b)
+  meanings_agree(a.div(b))
+}
 
 pub proof fn every_encoding_is_kept(bits: Bits) { claim forty.from_bits(bits).bits() == bits }
 
@@ -46,12 +122,13 @@ pub proof fn only_equal_numbers_differ_by_zero(a: Float40, b: Float40) {
   require is_finite(a), is_finite(b)
   claim (value(a.sub(b)) == 0) == (value(a) == value(b))
 
-  comparison_goes_by_value(a, b)
-  prove a.sub(b).is_zero() == a.is_equal(b)
-  only_zeros_have_no_value(a.sub(b))
-}
+  // Zero would be beaten by the smallest number of one sign or the other, and beats all else.
+  prove value(forty.smallest) == 1, value(forty.smallest.neg()) == -1, value(forty.zero) == 0
 
-proof fn only_zeros_have_no_value(x: Float40) { claim (value(x) == 0) == x.is_zero() }
+  difference_is_best(a, b, forty.smallest)
+  difference_is_best(a, b, forty.smallest.neg())
+  difference_is_best(a, b, forty.zero)
+}
 
 pub proof fn a_nan_is_never_lost(x: Float40, a: Float40, b: Float40) {
   require is_nan(x)

@@ -75,7 +75,7 @@ proof fn term_is_bounded(power: Int, other_power: Int, factor: Int, other_factor
   product_is_bounded(power * other_power, reach * reach, factor * other_factor)
 }
 
-proof fn squares_are_in_order(low: Int, high: Int) {
+internal proof fn squares_are_in_order(low: Int, high: Int) {
   claim if low.abs() <= high { low * low <= high * high }
 
   product_grows(low.abs(), low.abs(), high, high)

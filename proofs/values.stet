@@ -30,7 +30,7 @@ proof fn next_value_is_larger(code: Int) {
   binade_is_even(binade, code - binade * hidden_bit + 1)
 }
 
-proof fn values_are_in_order(low: Int, high: Int) {
+internal proof fn values_are_in_order(low: Int, high: Int) {
   require 0 <= low <= high
   decreases high - low
   claim 0 <= value_at(low) <= value_at(high), low == high or value_at(low) < value_at(high)
@@ -97,7 +97,7 @@ proof fn value_of_fields(x: Float40) {
   }
 }
 
-proof fn product_of_fields(a: Float40, b: Float40) {
+internal proof fn product_of_fields(a: Float40, b: Float40) {
   spec exponent = a.binade + b.binade + 2 * least_exponent
 
   require a.is_finite(), b.is_finite()

@@ -67,7 +67,7 @@ spec fn is_nearest_integer(n: Int, x: Float40) -> Bool {
 }
 
 // The division takes it from square grains back to grains, and loses nothing.
-spec fn product_value(a: Float40, b: Float40) -> Int {
+internal spec fn product_value(a: Float40, b: Float40) -> Int {
   opaque
 
   (value(a) * value(b)) / (1 << -grain_exponent)

@@ -7,9 +7,6 @@ part of forty
 pub inline fn Float40.add(self, other: Float40) -> Float40 {
   claim is_sum(result, self, other)
 
-  // A sum is only zero if its terms cancel exactly.
-  claim if @is_finite() and other.is_finite() { result.is_zero() == @is_equal(other.neg()) }
-
   // With 32 spare bits, nothing falls off the smaller term unless it's too small to matter.
   terms = aligned(Int(@significand) << 32, @binade, Int(other.significand) << 32, other.binade)
   if sum_in_same_binade(terms) is some(sum) {

@@ -5,16 +5,12 @@ part of forty
 
 fn general_add(a: Float40, b: Float40) -> Float40 {
   claim is_sum(result, a, b)
-  claim if a.is_finite() and b.is_finite() { result.is_zero() == a.is_equal(b.neg()) }
 
   if not (a.is_ordinary() & b.is_ordinary()) { return add_special(a, b) }
 
   // With 32 spare bits, nothing falls off the smaller term unless it's too small to cancel much.
   first = a.as_encoded()
   second = b.as_encoded()
-  proof fields_are_in_order(a, b)
-  proof fields_are_in_order(b, a)
-  prove (first == second) == (a.abs() == b.abs())
   proof encoded_value(a)
   proof encoded_value(b)
   round_sum(a.is_sign_negative(), first, b.is_sign_negative(), second)

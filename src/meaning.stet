@@ -9,7 +9,7 @@ part of forty
 const grain_exponent = -800
 
 // 2^exponent, in grains.
-spec fn unit(exponent: Int) -> Int {
+internal spec fn unit(exponent: Int) -> Int {
   opaque
 
   claim result > 0
@@ -19,14 +19,14 @@ spec fn unit(exponent: Int) -> Int {
 
 // The value of an encoding that has no sign. Infinity comes out as 2^256, which is the number that
 // would follow the largest finite one.
-spec fn value_at(code: Int) -> Int {
+internal spec fn value_at(code: Int) -> Int {
   opaque
 
   binade = max(code / hidden_bit - 1, 0)
   (code - binade * hidden_bit) * unit(binade + least_exponent)
 }
 
-spec fn value(x: Float40) -> Int {
+internal spec fn value(x: Float40) -> Int {
   opaque
 
   with_sign(x.is_sign_negative(), value_at(x.unsigned_bits()))
@@ -37,11 +37,11 @@ spec fn with_sign(is_negative: Bool, size: Int) -> Int {
 }
 
 // Twice the value that's halfway from an encoding to the next.
-spec fn boundary(code: Int) -> Int { value_at(code) + value_at(code + 1) }
+internal spec fn boundary(code: Int) -> Int { value_at(code) + value_at(code + 1) }
 
 // Whether an exact answer rounds to an encoding, given how far it is above the boundary below, and
 // below the boundary above. If it's on either, it's a tie, and the encoding has to be even.
-spec fn is_within(code: Int, room_below: Int, room_above: Int) -> Bool {
+internal spec fn is_within(code: Int, room_below: Int, room_above: Int) -> Bool {
   0 <= code <= infinity_bits
     and (code == 0 or room_below > 0 or (room_below == 0 and code % 2 == 0))
     and (code == infinity_bits or room_above > 0 or (room_above == 0 and code % 2 == 0))
@@ -52,14 +52,14 @@ spec fn is_nearest(code: Int, size: Int) -> Bool {
 }
 
 // The same for top / bottom, which compares with a boundary as top does with bottom times that.
-spec fn is_nearest_ratio(code: Int, top: Int, bottom: Int) -> Bool {
+internal spec fn is_nearest_ratio(code: Int, top: Int, bottom: Int) -> Bool {
   opaque
 
   is_within(code, 2 * top - boundary(code - 1) * bottom, boundary(code) * bottom - 2 * top)
 }
 
 // The same for the root of a number of square grains.
-spec fn is_nearest_root(code: Int, square: Int) -> Bool {
+internal spec fn is_nearest_root(code: Int, square: Int) -> Bool {
   opaque
 
   below = boundary(code - 1)
@@ -69,7 +69,7 @@ spec fn is_nearest_root(code: Int, square: Int) -> Bool {
 
 // Whether x is the exact answer rounded to the nearest number, with ties to even. It isn't a NaN,
 // and it has the answer's sign even if it's zero.
-spec fn is_rounded(x: Float40, exact: Int) -> Bool {
+internal spec fn is_rounded(x: Float40, exact: Int) -> Bool {
   opaque
 
   is_nearest(x.unsigned_bits(), exact.abs()) and (exact == 0 or x.is_sign_negative() == (exact < 0))

@@ -46,9 +46,6 @@ inline fn round(is_negative: Bool, significand: u64, exponent: Int) -> Float40 {
   claim not result.is_nan(), result.is_sign_negative() == is_negative
   claim is_rounded(result, with_sign(is_negative, size))
 
-  // An answer that's at least the smallest subnormal doesn't round to zero.
-  claim if exponent + 63 - significand.leading_zeros() >= least_exponent { not result.is_zero() }
-
   // Line the word up as 31 bits to keep, a guard bit, a round bit and 31 bits that are sticky.
   zeros = significand.leading_zeros()
   var word = significand <<% zeros
@@ -65,7 +62,6 @@ inline fn round(is_negative: Bool, significand: u64, exponent: Int) -> Float40 {
   }
 
   kept = word >> 33
-  prove if exponent + 63 - zeros >= least_exponent { kept > 0 }
   guard_bit = (word >> 32) & 1
   round_bit = (word >> 31) & 1
   sticky_bit = u64(word & 0x7fff_ffff != 0)

@@ -94,6 +94,15 @@ pub proof fn an_overflow_gives_an_infinity(a: Float40, b: Float40, c: Float40) {
 
 pub proof fn every_encoding_is_kept(bits: Bits) { claim forty.from_bits(bits).bits() == bits }
 
+pub proof fn numbers_are_what_their_bits_say(x: Float40) {
+  claim x.is_nan() == is_nan(x), x.is_finite() == is_finite(x), x.is_infinite() == is_infinite(x)
+  claim x.is_zero() == (value(x) == 0), x.is_subnormal() == (0 < value(x).abs() < 1 << 30)
+  claim x.is_sign_negative() == is_negative(x)
+  claim x.neg().bits() == x.bits() ^ (1 << 39), x.abs().bits() == x.bits() % (1 << 39)
+
+  meanings_agree(x)
+}
+
 pub proof fn comparison_goes_by_value(a: Float40, b: Float40) {
   claim (a.compare(b) is :unordered) == (is_nan(a) or is_nan(b))
   claim if not (is_nan(a) or is_nan(b)) {
@@ -137,9 +146,68 @@ pub proof fn a_nan_is_never_lost(x: Float40, a: Float40, b: Float40) {
   claim is_nan(x.mul_add(a, b)), is_nan(a.mul_add(x, b)), is_nan(a.mul_add(b, x))
 }
 
-pub proof fn only_finite_numbers_become_integers(x: Float40) {
-  require not is_finite(x)
-  claim x.to_int() is none, x.round_to_int() is none
+// Such as inf - inf.
+spec fn are_opposite_infinities(a: Float40, b: Float40) -> Bool {
+  is_infinite(a) and is_infinite(b) and is_negative(a) != is_negative(b)
+}
+
+spec fn are_zero_and_infinity(a: Float40, b: Float40) -> Bool {
+  (value(a) == 0 and is_infinite(b)) or (is_infinite(a) and value(b) == 0)
+}
+
+pub proof fn just_invalid_operations_give_a_nan(a: Float40, b: Float40, c: Float40) {
+  spec is_product_infinite = is_infinite(a) or is_infinite(b)
+
+  require not is_nan(a), not is_nan(b), not is_nan(c)
+
+  claim is_nan(a.add(b)) == are_opposite_infinities(a, b)
+  claim is_nan(a.sub(b)) == are_opposite_infinities(a, b.neg())
+  claim is_nan(a.mul(b)) == are_zero_and_infinity(a, b)
+  claim is_nan(a.div(b))
+    == ((value(a) == 0 and value(b) == 0) or (is_infinite(a) and is_infinite(b)))
+  claim is_nan(a.sqrt()) == (value(a) < 0)
+  claim is_nan(a.mul_add(b, c))
+    == (are_zero_and_infinity(a, b)
+      or (is_product_infinite and are_opposite_infinities(a.mul(b), c)))
+
+  meanings_agree(a)
+  meanings_agree(b)
+  meanings_agree(c)
+  if is_finite(a) and is_finite(b) {
+    no_number_is_nearer(a, b, if is_finite(c) { c } else { a }, 0, a)
+  }
+
+  if is_finite(a) and value(a) >= 0 { root_is_best(a, a) }
+}
+
+// The only way back from an infinity is to divide by it.
+pub proof fn an_infinity_is_never_lost(x: Float40, a: Float40, b: Float40) {
+  require is_infinite(x)
+  claim not (is_finite(x.add(a))
+    or is_finite(a.add(x))
+    or is_finite(x.sub(a))
+    or is_finite(a.sub(x)))
+  claim not (is_finite(x.mul(a))
+    or is_finite(a.mul(x))
+    or is_finite(x.div(a))
+    or is_finite(x.sqrt()))
+  claim not (is_finite(x.mul_add(a, b)) or is_finite(a.mul_add(x, b)) or is_finite(a.mul_add(b, x)))
+}
+
+pub proof fn just_numbers_that_fit_become_integers(x: Float40) {
+  spec fits = is_finite(x) and -(1 << 63) * whole() <= value(x) < (1 << 63) * whole()
+  claim (x.to_int() is not none) == fits, (x.round_to_int() is not none) == fits
+  claim if x.to_int() is some(n) { n == value(x) / whole() }
+  claim if x.round_to_int() is some(n) {
+    twice_miss = 2 * (value(x) - n * whole()).abs()
+    twice_miss < whole() or (twice_miss == whole() and n % 2 == 0)
+  }
+
+  meanings_agree(x)
+  prove forty.unit(0) == whole() * grains() by { unfold forty.unit(0) }
+  if x.round_to_int() is some(n) {
+    prove forty.value(x) - n * forty.unit(0) == (value(x) - n * whole()) * grains()
+  }
 }
 
 pub data Answers { numbers: [Float40; 9], order: Comparison, tests: [Bool; 3], integers: [Int?; 2] }

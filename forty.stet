@@ -29,6 +29,7 @@ part proofs/words
 part proofs/quotients
 part proofs/roots
 part proofs/integers
+part proofs/polynomial
 
 const fraction_width = 30
 const bias = 255

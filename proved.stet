@@ -236,10 +236,38 @@ pub fn operations_are_safe(a: Float40, b: Float40, c: Float40, n: Int) -> Answer
   }
 }
 
-// That a polynomial never panics is left to the tests.
-pub fn polynomials_are_safe(a: Float40, b: Float40, c: Float40, x: Float40) -> Float40 {
+// Horner's rule, written out.
+pub proof fn cubics_go_by_horners_rule(a: Float40, rest: [Float40; 3], x: Float40) {
+  claim Polynomial.new(a, rest).at(x).bits()
+    == a.mul_add(x, rest[0]).mul_add(x, rest[1]).mul_add(x, rest[2]).bits()
+
+  unfold forty.horner_sum(a, rest, 3, x) 4
+}
+
+// `at` and `at_each` claim to go by Horner's rule, but generic code is only proved at the sizes
+// that something uses. So this uses a range of them.
+pub fn polynomials_are_safe(any_numbers: [Float40; 25]) {
   claim never allocates
   claim terminates
+  claim never panics
 
-  Polynomial.new(a, [b, c]).at(x)
+  evaluate<0, 1>(any_numbers)
+  evaluate<1, 2>(any_numbers)
+  evaluate<2, 3>(any_numbers)
+  evaluate<3, 8>(any_numbers)
+  evaluate<4, 4>(any_numbers)
+  evaluate<5, 2>(any_numbers)
+  evaluate<6, 4>(any_numbers)
+  evaluate<7, 3>(any_numbers)
+  evaluate<8, 2>(any_numbers)
+  evaluate<16, 4>(any_numbers)
+}
+
+fn evaluate<degree, count>(numbers: [Float40; 25]) {
+  var coefficients = [forty.zero; degree], xs = [forty.zero; count]
+  coefficients.copy_from(numbers[1..=degree])
+  xs.copy_from(numbers[17..17 + count])
+  polynomial = Polynomial.new(numbers[0], coefficients)
+  _ = polynomial.at(xs[0])
+  _ = polynomial.at_each(xs)
 }

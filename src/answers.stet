@@ -72,3 +72,19 @@ internal spec fn product_value(a: Float40, b: Float40) -> Int {
 
   (value(a) * value(b)) / (1 << -grain_exponent)
 }
+
+// Horner's rule, as far as the first few coefficients.
+internal spec fn horner_sum(
+  leading: Float40,
+  coefficients: [Float40],
+  count: Int,
+  x: Float40,
+) -> Float40 {
+  opaque
+
+  require 0 <= count <= coefficients.size
+  decreases count
+
+  if count == 0 { return leading }
+  horner_sum(leading, coefficients, count - 1, x).mul_add(x, coefficients[count - 1])
+}

@@ -1,11 +1,11 @@
-// Checks five million prepared polynomials against Horner's rule.
+// Checks ten million prepared polynomials against Horner's rule.
 
 import parallel
 import random
 import ../tests/series
 
 const batch_count = 100
-const batch_size = 50_000
+const batch_size = 100_000
 
 fn count_wrong(batch: Int) -> Int {
   var rng = random.stream(5, batch), wrong = 0

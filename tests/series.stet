@@ -4,27 +4,49 @@ import forty { Float40, Polynomial }
 import random { Rng }
 import ./samples
 
-// Each term is from 0 to 70 binades above the one before, so these fall on both sides of each limit
-// of the quick path. Many coefficients are powers of two, or make ties.
 pub fn random_series_agrees(edit rng: Rng) -> Bool {
+  match rng.below(10) {
+    0 => series_agrees<1>(edit rng)
+    1 => series_agrees<2>(edit rng)
+    2 => series_agrees<4>(edit rng)
+    3 => series_agrees<6>(edit rng)
+    4 => series_agrees<12>(edit rng)
+    else => series_agrees<3>(edit rng)
+  }
+}
+
+// Each term is from 0 to 70 binades above the one before, so these fall on both sides of each limit
+// of the quick path. Many coefficients are powers of two, or make ties. One bad step sends the
+// whole series the slow way, so a long one has fewer chances of that at each.
+fn series_agrees<degree>(edit rng: Rng) -> Bool {
   power = rng.between(-20, 3)
-  var exponent = rng.between(0, 500), terms = [forty.zero; 4]
-  for edit term in terms {
-    term = with_exponent(edit rng, exponent)
-    exponent += power + rng.between(0, if rng.below(4) == 0 { 70 } else { 12 })
+  var exponent = rng.between(0, 500), coefficients = [forty.zero; degree]
+  leading = with_exponent(edit rng, exponent)
+  for edit coefficient in coefficients {
+    is_risky = rng.below(degree) < 3
+    exponent += power
+      + if is_risky {
+        rng.between(0, if rng.below(4) == 0 { 70 } else { 12 })
+      } else {
+        rng.between(6, 12)
+      }
+
+    coefficient = with_exponent(edit rng, exponent)
   }
 
   x = with_exponent(edit rng, 255 + power)
-  polynomial = Polynomial.new(terms[0], [terms[1], terms[2], terms[3]])
+  polynomial = Polynomial.new(leading, coefficients)
   pair = [x, with_exponent(edit rng, 255 + power + rng.between(-1, 1))]
-  polynomial.at(x).bits() == horner(terms, x).bits()
-    and polynomial.at_each(pair).map(y => y.bits()) == pair.map(at => horner(terms, at).bits())
+  expected = pair.map(at => horner(leading, coefficients, at).bits())
+  polynomial.at(x).bits() == expected[0] and polynomial.at_each(pair).map(y => y.bits()) == expected
 }
 
 fn with_exponent(edit rng: Rng, exponent: Int) -> Float40 {
   forty.from_bits(u64(samples.with_exponent(edit rng, exponent)))
 }
 
-fn horner(terms: [Float40; 4], x: Float40) -> Float40 {
-  terms[0].mul_add(x, terms[1]).mul_add(x, terms[2]).mul_add(x, terms[3])
+fn horner(leading: Float40, coefficients: [Float40], x: Float40) -> Float40 {
+  var total = leading
+  for coefficient in coefficients { total = total.mul_add(x, coefficient) }
+  total
 }

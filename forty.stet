@@ -12,6 +12,9 @@
 
 pub module
 
+// Every guard is proved, so no input makes the package panic.
+must not panic
+
 part src/encoding
 part src/comparison
 part src/rounding

@@ -163,7 +163,7 @@ proof fn step_is_right(
   require 0 <= at < coefficients.size, is_total(total, leading, coefficients, at, x)
   require step_holds(step, sum_after(leading, coefficients, at), coefficients[at], lowest, highest)
   require x.significand > 0, 0 <= lowest <= x.binade <= highest <= top_binade
-  claim 0 <= step.shift - x.binade <= 60, (total * x.significand).abs() < 1 << 62
+  claim 0 <= step.shift - x.binade <= 60, total.abs() < 2 * hidden_bit
   claim if raised_by(step, total, x) % (1 << 32) != 0 {
     is_total(raised_by(step, total, x) >> 32, leading, coefficients, at + 1, x)
   }
@@ -184,7 +184,7 @@ proof fn step_is_right(
   unfold horner_sum(leading, coefficients, at + 1, x)
 }
 
-// What `by_plan` works out, with its wrapping addition.
+// What `Step.applied_to` works out, with its wrapping addition.
 spec fn raised_by(step: Step, total: Int, x: Float40) -> Int {
   sum = step.raised + ((total * x.significand) >> max(step.shift - x.binade, 0))
   if sum >= 1 << 63 { sum - (1 << 64) } else if sum < -(1 << 63) { sum + (1 << 64) } else { sum }

@@ -3,7 +3,7 @@
 part of forty
 
 proof fn sticky_shift_stands_for(word: u64, exponent: Int, distance: Int) {
-  require exponent >= grain_exponent, distance >= 0
+  require exponent >= grain_exponent, 0 <= distance <= Int.max_value()
   claim stands_for(shift_sticky(word, distance), exponent + distance, word * unit(exponent))
 
   shifted = Int(shift_sticky(word, distance))

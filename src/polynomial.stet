@@ -174,8 +174,7 @@ inline fn Polynomial.by_plan<n, count>(self, xs: [Float40; count]) -> [Float40; 
         plan.lowest,
         plan.highest,
       )
-      product = totals[lane] * xs[lane].significand
-      raised = step.raised +% (product >> (Int(step.shift) - xs[lane].binade))
+      raised = step.applied_to(totals[lane], xs[lane])
       if u32.wrap(raised) == 0 { return none }  // It may be a tie.
       totals[lane] = raised >> 32
     }
@@ -190,6 +189,14 @@ inline fn Polynomial.by_plan<n, count>(self, xs: [Float40; count]) -> [Float40; 
   }
 
   answers
+}
+
+// The next sum as a word, plus `half_step`.
+inline fn Step.applied_to(self, total: Int, x: Float40) -> Int {
+  proved require 0 <= @shift - x.binade <= 60, total.abs() < 2 * hidden_bit
+  claim result == raised_by(self, total, x)
+
+  @raised +% ((total * x.significand) >> (Int(@shift) - x.binade))
 }
 
 inline fn normal_number(significand: Int, binade: NormalBinade) -> Float40 {

@@ -110,7 +110,11 @@ fn cubic_for(piece: Piece) -> Cubic {
   }
 }
 
-fn nearest(dividend: i128, divisor: i128) -> u32 { u32((dividend + divisor / 2) / divisor) }
+fn nearest(dividend: i128, divisor: i128) -> u32 {
+  require 0 < divisor < 1 << 100, 0 <= dividend < 1 << 110, dividend / divisor <= 1 << 31
+
+  u32((dividend + divisor / 2) / divisor)
+}
 
 // Whether a cubic is within the tolerance all across its piece. Its square should be the radicand,
 // so this adds up the most that each term of their difference can be.

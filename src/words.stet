@@ -30,7 +30,7 @@ fn shift_table() -> ShiftTable {
 }
 
 // A shift of 63 leaves only the sign, as any longer one would.
-fn shifts_for(gap: Int) -> u16 { u16((-gap).clamp(0, 63) + (gap.clamp(0, 63) << 8)) }
+fn shifts_for(gap: Int) -> u16 { u16(-gap.clamp(-63, 0) + (gap.clamp(0, 63) << 8)) }
 
 inline fn aligned(left: Int, left_binade: Int, right: Int, right_binade: Int) -> Aligned {
   require -widest_gap <= left_binade - right_binade <= widest_gap

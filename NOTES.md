@@ -16,4 +16,6 @@ None. SPEC.md leaves the format, the special values and the survey to the builde
 - A NaN that arithmetic returns is always the constant `nan`, so payloads aren't passed on. `from_bits` keeps any NaN's bits, and `neg` and `abs` change only its sign.
 - Terms that cancel exactly give +0. A nonzero answer that's too small for the format gives a zero of its own sign.
 - The survey's ground is flat, with no curvature or refraction, and its only instrument error is the rounding of each reading.
+- The theodolite refuses a pair of bearings as `diverging_bearings` if either passes the other station by less than about 2^-27 of the baseline (20 micrometers in 3 km), since its arithmetic can't tell on which side. Stations that are under about 10^-68 m apart count as one.
+- It refuses them as `out_of_range` if a coordinate that it uses is infinite or a NaN, or if the landmark is 2^128 m away or more. So every fix is finite.
 - A landmark is fixed from the two stations whose bearings cross most squarely, and its height comes from the flatter of those two sights. The other sight's elevation isn't checked against it.

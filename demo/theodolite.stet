@@ -16,7 +16,13 @@ pub data Sighting { station: Point, bearing: Angle, elevation: Elevation }
 // The range is the length of the sight line that gave the height.
 pub data Fix { position: Point, range: Float40 }
 
-pub type NoFix = parallel_bearings | diverging_bearings
+// Bearings count as diverging if one passes so near the other station that the arithmetic can't
+// tell on which side.
+pub type NoFix = parallel_bearings | diverging_bearings | out_of_range
+
+// Rounding a baseline, its sines and its products moves a cross product by under 2^-28 of the
+// longer of the baseline's two parts. This is twice that.
+const cross_error: Float40 = forty.one.div(forty.from_int(1 << 27))
 
 pub fn point_from_millimeters(east: Int, north: Int, height: Int) -> Point {
   Point { east: meters(east), north: meters(north), height: meters(height) }
@@ -73,15 +79,21 @@ pub simd fn triangulate(first: Sighting, second: Sighting) -> Fix {
       first.bearing - second.bearing,
     ])
   if apex_sine.is_zero() { fail NoFix.parallel_bearings }
+  if not (baseline_east.is_finite() and baseline_north.is_finite()) { fail NoFix.out_of_range }
 
-  distance = cross(baseline_east, baseline_north, second_sine, second_cosine).div(apex_sine)
-  other_distance = cross(baseline_east, baseline_north, first_sine, first_cosine).div(apex_sine)
-  if not (forty.zero.is_less(distance) and forty.zero.is_less(other_distance)) {
+  // `cross_error` doesn't hold among the subnormals, so stations that close count as one.
+  doubt = larger(baseline_east.abs(), baseline_north.abs()).mul(cross_error)
+  if doubt.is_zero() or doubt.is_subnormal() { fail NoFix.diverging_bearings }
+
+  first_miss = cross(baseline_east, baseline_north, first_sine, first_cosine)
+  second_miss = cross(baseline_east, baseline_north, second_sine, second_cosine)
+  if not (leans_in(first_miss, apex_sine, doubt) and leans_in(second_miss, apex_sine, doubt)) {
     fail NoFix.diverging_bearings
   }
 
+  distance = second_miss.div(apex_sine)
   rise = distance.mul(sine).div(cosine)
-  Fix {
+  fix = Fix {
     position: Point {
       east: distance.mul_add(first_sine, first.station.east),
       north: distance.mul_add(first_cosine, first.station.north),
@@ -89,6 +101,21 @@ pub simd fn triangulate(first: Sighting, second: Sighting) -> Fix {
     },
     range: distance.mul_add(distance, rise.mul(rise)).sqrt(),
   }
+
+  // A finite range is under 2^128, which is too little to take east or north past the largest
+  // number.
+  if not (fix.range.is_finite() and fix.position.height.is_finite()) { fail NoFix.out_of_range }
+  fix
+}
+
+// Whether a bearing that misses the other station by this much surely passes it on the side where
+// the two bearings converge.
+inline fn leans_in(miss: Float40, apex_sine: Float40, doubt: Float40) -> Bool {
+  miss.is_sign_negative() == apex_sine.is_sign_negative() and doubt.is_less(miss.abs())
+}
+
+inline fn larger(a: Float40, b: Float40) -> Float40 {
+  if a.is_less(b) { b } else { a }
 }
 
 // The cross product of two vectors on the ground.

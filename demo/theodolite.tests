@@ -38,6 +38,57 @@ test "two sightings from one station give no fix" {
   expect triangulate(sighting(5, 5, 0), sighting(5, 5, degree)) fails :diverging_bearings
 }
 
+// The first bearing passes 88 nanometers on the wrong side of the second station, which is less
+// than the arithmetic can see. This once gave a fix there.
+test "bearings that only just fail to meet give no fix" {
+  first = Sighting { station: point_from_millimeters(0, 0, 0), bearing: 770_876, elevation: 0 }
+  second = Sighting {
+    station: point_from_millimeters(1_095_275, 2_792_915, 0),
+    bearing: 770_875,
+    elevation: 0,
+  }
+
+  expect triangulate(first, second) fails :diverging_bearings
+  expect triangulate(second, first) fails :diverging_bearings
+}
+
+test "a bearing that's aimed right at the other station gives no fix" (other: Angle) {
+  (east, north, eighths) = each(
+    (0, 1, 0),
+    (1, 1, 1),
+    (1, 0, 2),
+    (1, -1, 3),
+    (0, -1, 4),
+    (-1, -1, 5),
+    (-1, 0, 6),
+    (-1, 1, 7),
+  )
+  aimed = sighting(0, 0, eighths * 45 * degree)
+  far = sighting(east * 777, north * 777, other)
+  expect triangulate(aimed, far) fails _
+  expect triangulate(far, aimed) fails _
+}
+
+test "a station that isn't at a finite position gives no fix" {
+  var first = sighting(0, 0, 30 * degree), second = sighting(1000, 0, 300 * degree)
+  bad = each(forty.infinity, forty.infinity.neg(), forty.nan)
+  match each(0..5) {
+    0 => first.station.east = bad
+    1 => first.station.north = bad
+    2 => first.station.height = bad
+    3 => second.station.east = bad
+    else => second.station.north = bad
+  }
+
+  expect triangulate(first, second) fails :out_of_range
+}
+
+test "a landmark that's too far away for the format gives no fix" {
+  var far = sighting(0, 0, 300 * degree)
+  far.station.east = each(forty.largest, forty.largest.sqrt().mul(forty.from_int(4)))
+  expect triangulate(sighting(0, 0, 30 * degree), far) fails :out_of_range
+}
+
 // From the ends of a baseline that runs east, two bearings meet if they're on the same side of it,
 // and lean toward each other.
 test "there's a fix exactly when the bearings meet" (a: Angle, b: Angle) {

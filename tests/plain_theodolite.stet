@@ -1,5 +1,5 @@
-// The instrument's calculations as they were before they were tuned, one operation at a time. The
-// tests hold the instrument to these answers, bit for bit.
+// The instrument's calculations without their tuning, one operation at a time. The tests hold the
+// instrument to these answers, bit for bit.
 
 import forty { Float40 }
 import ../demo/theodolite { Fix, NoFix, Point, Sighting }
@@ -78,15 +78,26 @@ fn triangulate(first: Sighting, second: Sighting) -> Fix {
   baseline_north = second.station.north.sub(first.station.north)
   (first_sine, first_cosine) = sin_cos(first.bearing)
   (second_sine, second_cosine) = sin_cos(second.bearing)
-  distance = cross(baseline_east, baseline_north, second_sine, second_cosine).div(apex_sine)
-  other_distance = cross(baseline_east, baseline_north, first_sine, first_cosine).div(apex_sine)
+  first_miss = cross(baseline_east, baseline_north, first_sine, first_cosine)
+  second_miss = cross(baseline_east, baseline_north, second_sine, second_cosine)
+  distance = second_miss.div(apex_sine)
+  other_distance = first_miss.div(apex_sine)
+  if not (baseline_east.is_finite() and baseline_north.is_finite()) { fail NoFix.out_of_range }
+  doubts = [baseline_east, baseline_north].map(part => part.abs().div(forty.from_int(1 << 27)))
+  if doubts.all(doubt => doubt.is_less(forty.smallest_normal))
+      or doubts.any(
+        doubt => first_miss.abs().is_at_most(doubt) or second_miss.abs().is_at_most(doubt)
+      ) {
+    fail NoFix.diverging_bearings
+  }
+
   if not (forty.zero.is_less(distance) and forty.zero.is_less(other_distance)) {
     fail NoFix.diverging_bearings
   }
 
   (sine, cosine) = sin_cos(wrapped(first.elevation))
   rise = distance.mul(sine).div(cosine)
-  Fix {
+  fix = Fix {
     position: Point {
       east: distance.mul_add(first_sine, first.station.east),
       north: distance.mul_add(first_cosine, first.station.north),
@@ -94,6 +105,10 @@ fn triangulate(first: Sighting, second: Sighting) -> Fix {
     },
     range: distance.mul_add(distance, rise.mul(rise)).sqrt(),
   }
+
+  Point { east, north, height } = fix.position
+  if not [east, north, height, fix.range].all(x => x.is_finite()) { fail NoFix.out_of_range }
+  fix
 }
 
 // The cross product of two vectors on the ground.

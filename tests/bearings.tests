@@ -1,0 +1,6 @@
+import random
+
+test "on any baseline, there's a fix just when the bearings meet" (seed: Int) {
+  var rng = random.new(seed)
+  for _ in 0..200 { expect find_misjudgment(edit rng) is none }
+}

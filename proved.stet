@@ -87,9 +87,7 @@ pub proof fn an_overflow_gives_an_infinity(a: Float40, b: Float40, c: Float40) {
   product_is_best(a, b, a)
   fusion_is_best(a, b, c, a)
   if value(b) != 0 { quotient_is_best(a, b, a) }
-  meanings_agree(a)
   meanings_agree(b)
-  meanings_agree(a.div(b))
 }
 
 pub proof fn every_encoding_is_kept(bits: Bits) { claim forty.from_bits(bits).bits() == bits }
@@ -99,8 +97,6 @@ pub proof fn numbers_are_what_their_bits_say(x: Float40) {
   claim x.is_zero() == (value(x) == 0), x.is_subnormal() == (0 < value(x).abs() < 1 << 30)
   claim x.is_sign_negative() == is_negative(x)
   claim x.neg().bits() == x.bits() ^ (1 << 39), x.abs().bits() == x.bits() % (1 << 39)
-
-  meanings_agree(x)
 }
 
 pub proof fn comparison_goes_by_value(a: Float40, b: Float40) {
@@ -131,12 +127,12 @@ pub proof fn only_equal_numbers_differ_by_zero(a: Float40, b: Float40) {
   require is_finite(a), is_finite(b)
   claim (value(a.sub(b)) == 0) == (value(a) == value(b))
 
-  // Zero would be beaten by the smallest number of one sign or the other, and beats all else.
+  // Zero would be beaten by the smallest number of one sign or the other.
   prove value(forty.smallest) == 1, value(forty.smallest.neg()) == -1, value(forty.zero) == 0
 
   difference_is_best(a, b, forty.smallest)
   difference_is_best(a, b, forty.smallest.neg())
-  difference_is_best(a, b, forty.zero)
+  difference_is_best(a, b, forty.zero)  // And nothing beats zero when it's exact.
 }
 
 pub proof fn a_nan_is_never_lost(x: Float40, a: Float40, b: Float40) {
@@ -205,9 +201,6 @@ pub proof fn just_numbers_that_fit_become_integers(x: Float40) {
 
   meanings_agree(x)
   prove forty.unit(0) == whole() * grains() by { unfold forty.unit(0) }
-  if x.round_to_int() is some(n) {
-    prove forty.value(x) - n * forty.unit(0) == (value(x) - n * whole()) * grains()
-  }
 }
 
 pub data Answers { numbers: [Float40; 9], order: Comparison, tests: [Bool; 3], integers: [Int?; 2] }

@@ -13,15 +13,10 @@ proof fn large_number_is_whole(x: Float40) {
   value_of_fields(x)
   unit_of_sum(0, shift)
   whole = Int(x.significand) << shift
-  if shift > 33 {
-    shift_of_sum(34, shift - 34)
-    product_grows(hidden_bit, 1 << 34, x.magnitude(), 1 << shift)
-  }
+  if shift > 33 { shift_of_sum(34, shift - 34) }
 
   prove (-(1 << 63) <= whole < 1 << 63)
     == (shift <= 32 or (shift == 33 and x.significand == -hidden_bit))
-  scaling_keeps_order(-(1 << 63), whole, unit(0))
-  scaling_keeps_order(whole, 1 << 63, unit(0))
 }
 
 proof fn whole_part_is_right(n: Int, x: Float40) {
@@ -33,13 +28,10 @@ proof fn whole_part_is_right(n: Int, x: Float40) {
   claim fits_an_int(x), is_whole_part(n, x)
 
   value_of_fields(x)
-  prove n == with_sign(x.is_sign_negative(), x.magnitude() >> shift) by { cases shift }
-  prove n.abs() <= 1 << 31
+  prove n == with_sign(x.is_sign_negative(), x.magnitude() >> shift)
   if not x.is_zero() {
     shift_rounds_down(x.magnitude(), x.binade + least_exponent, unit_binade - x.binade)
   }
-
-  unfold unit(0)
 }
 
 proof fn nearest_integer_is_right(n: Int, x: Float40) {
@@ -51,8 +43,4 @@ proof fn nearest_integer_is_right(n: Int, x: Float40) {
   claim fits_an_int(x), is_nearest_integer(n, x)
 
   term_is_bracketed(x, unit_binade)
-  prove unit_binade - x.binade <= 32 or word.abs() <= 1 << 30
-  prove word.abs() <= (1 << 63) - (1 << 32)
-  unfold unit(0)
-  unfold unit(-32)
 }

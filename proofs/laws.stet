@@ -24,7 +24,6 @@ proof fn meanings_agree(x: Float40) {
   claim if is_negative(x) { value(x) <= 0 } else { value(x) >= 0 }
 
   values_agree(code(x))
-  unfold forty.value(x)
 }
 
 spec fn is_best(x: Float40, rival: Float40, top: Int, bottom: Int) -> Bool {
@@ -64,8 +63,6 @@ proof fn last_boundary(at: Int) {
   claim if at < 511 << 30 { forty.boundary(at) <= last } else { forty.boundary(at - 1) == last }
   claim if at < (511 << 30) - 1 { forty.boundary(at) < last }
 
-  values_agree((511 << 30) - 1)
-  values_agree(511 << 30)
   if at < 511 << 30 {
     forty.values_are_in_order(at, (511 << 30) - 1)
     forty.values_are_in_order(at + 1, 511 << 30)
@@ -90,7 +87,6 @@ proof fn overflow_is_shown(x: Float40, size: Int, divisor: Int) {
   claim not is_nan(x), is_infinite(x) == (size >= limit * divisor)
 
   last_boundary(code(x))
-  scaling_keeps_order(forty.boundary(code(x)), 2 * limit * grains(), divisor)
   scaling_keeps_order(forty.boundary(code(x) - 1), 2 * limit * grains(), divisor)
 }
 
@@ -111,11 +107,7 @@ proof fn size_is_nearest(x: Float40, rival: Float40, size: Int, divisor: Int) {
 
   twice_midpoint = (value(x).abs() + value(rival).abs()) * grains()
   rival_is_past_a_boundary(x, rival)
-  scaling_keeps_order(value(x).abs(), value(rival).abs(), divisor)
-  prove twice_midpoint * divisor == (mine + theirs) * grains()
-  prove x.bits() % 2 == code(x) % 2
   scaling_keeps_order(twice_midpoint, forty.boundary(code(x)), divisor)
-  scaling_keeps_order(twice_midpoint, forty.boundary(code(x) - 1), divisor)
 }
 
 proof fn nearest_is_best(x: Float40, rival: Float40, top: Int, bottom: Int) {
@@ -126,10 +118,6 @@ proof fn nearest_is_best(x: Float40, rival: Float40, top: Int, bottom: Int) {
   overflow_is_shown(x, top.abs(), bottom.abs())
   size_is_nearest(x, rival, top.abs(), bottom.abs())
   size_is_nearest(x, forty.zero, top.abs(), bottom.abs())
-  meanings_agree(x)
-  prove value(forty.zero) == 0
-  scaling_keeps_order(0, value(x).abs(), bottom.abs())
-  prove top != 0 or value(x) == 0
   sizes_decide(value(x), value(rival), top, bottom, x.bits() % 2 == 0)
 }
 
@@ -146,11 +134,6 @@ proof fn sizes_decide(x: Int, rival: Int, top: Int, bottom: Int, is_even: Bool) 
   claim x == rival
     or miss < (rival * bottom - top).abs()
     or (miss == (rival * bottom - top).abs() and is_even)
-
-  scaling_keeps_order(x.abs(), rival.abs(), bottom.abs())
-  scaling_keeps_order(0, x.abs(), bottom.abs())
-  scaling_keeps_order(0, rival.abs(), bottom.abs())
-  cases x < 0, rival < 0, bottom < 0
 }
 
 // The exact answer is top / bottom of the smallest subnormal, which is a whole number of grains.
@@ -160,8 +143,6 @@ proof fn rounded_is_best(x: Float40, rival: Float40, exact: Int, top: Int, botto
     or (bottom == whole() and exact * whole() == top * grains())
   claim is_best(x, rival, top, bottom)
 
-  unfold forty.is_rounded(x, exact)
-  prove is_around(x, top.abs(), bottom) by { cases bottom == 1 }
   nearest_is_best(x, rival, top, bottom)
 }
 
@@ -191,8 +172,6 @@ proof fn products_agree(a: Float40, b: Float40) {
   meanings_agree(a)
   meanings_agree(b)
   forty.product_of_fields(a, b)
-  multiply_both_sides(forty.value(a), value(a) * grains(), forty.value(b))
-  multiply_both_sides(forty.value(b), value(b) * grains(), value(a))
 }
 
 proof fn product_is_best(a: Float40, b: Float40, rival: Float40) {
@@ -240,7 +219,6 @@ proof fn integer_is_best(n: Int, rival: Float40) {
   require not is_nan(rival)
   claim is_best(forty.from_int(n), rival, n * whole(), 1)
 
-  unfold forty.unit(0)
   rounded_is_best(forty.from_int(n), rival, n * forty.unit(0), n * whole(), 1)
 }
 
@@ -259,17 +237,7 @@ proof fn root_is_best(a: Float40, rival: Float40) {
   meanings_agree(x)
   if value(a) > 0 {
     unfold forty.unit(0)
-    prove forty.is_nearest_root(code(x), value(a) * whole() * grains() * grains()),
-      not is_negative(x)
     root_is_nearest(x, rival, value(a) * whole())
-    root_is_nearest(x, forty.largest, value(a) * whole())
-    prove value(forty.largest) == ((1 << 256) - (1 << 225)) * whole()
-    forty.values_are_in_order(code(a), 511 << 30)
-    meanings_agree(forty.infinity)
-    prove value(forty.infinity) == (1 << 256) * whole()
-    prove not is_infinite(x)
-  } else {
-    prove root == 0
   }
 }
 
@@ -287,10 +255,7 @@ proof fn root_is_nearest(x: Float40, rival: Float40, square: Int) {
   forty.values_are_in_order(code(x), code(x) + 1)
   if code(rival) > code(x) {
     forty.squares_are_in_order(forty.boundary(code(x)), twice_midpoint * grains())
-    prove 4 * square * grains() * grains() <= forty.boundary(code(x)) * forty.boundary(code(x))
   } else if code(rival) < code(x) {
     forty.squares_are_in_order(twice_midpoint * grains(), forty.boundary(code(x) - 1))
-    prove 4 * square * grains() * grains()
-      >= forty.boundary(code(x) - 1) * forty.boundary(code(x) - 1)
   }
 }

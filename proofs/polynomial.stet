@@ -95,8 +95,6 @@ spec fn is_total(
 
 proof fn leading_is_total(leading: Float40, coefficients: [Float40], x: Float40) {
   claim is_total(leading.significand, leading, coefficients, 0, x)
-
-  unfold is_total(leading.significand, leading, coefficients, 0, x)
 }
 
 proof fn total_is_a_number(total: Int, leading: Float40, coefficients: [Float40], x: Float40) {
@@ -106,16 +104,6 @@ proof fn total_is_a_number(total: Int, leading: Float40, coefficients: [Float40]
 
   claim hidden_bit <= total.abs() < 2 * hidden_bit, answer.significand == total
   claim answer.binade == sum_after(leading, coefficients, coefficients.size).binade
-
-  unfold is_total(total, leading, coefficients, coefficients.size, x)
-}
-
-proof fn room_is_kept_between(size: Int, is_reduced: Bool, low: Int, shift: Int, high: Int) {
-  require low <= shift <= high, has_room(size, is_reduced, low), has_room(size, is_reduced, high)
-  claim has_room(size, is_reduced, shift)
-
-  prove 1 << (62 - high) <= 1 << (62 - shift) <= 1 << (62 - low)
-  prove 1 << (60 - high) <= 1 << (60 - shift) <= 1 << (60 - low)
 }
 
 proof fn step_holds_within(
@@ -129,25 +117,6 @@ proof fn step_holds_within(
 ) {
   require step_holds(step, sum, coefficient, lowest, highest), lowest <= low <= high <= highest
   claim step_holds(step, sum, coefficient, low, high)
-
-  unfold step_holds(step, sum, coefficient, lowest, highest)
-  unfold step_holds(step, sum, coefficient, low, high)
-  size = word_for(sum.is_negative, coefficient).abs()
-  is_reduced = (coefficient.significand < 0) != sum.is_negative
-  room_is_kept_between(
-    size,
-    is_reduced,
-    step.shift - highest,
-    step.shift - low,
-    step.shift - lowest,
-  )
-  room_is_kept_between(
-    size,
-    is_reduced,
-    step.shift - highest,
-    step.shift - high,
-    step.shift - lowest,
-  )
 }
 
 proof fn step_is_right(
@@ -169,19 +138,7 @@ proof fn step_is_right(
   }
 
   so_far = horner_sum(leading, coefficients, at, x)
-  unfold is_total(total, leading, coefficients, at, x)
-  unfold is_total(raised_by(step, total, x) >> 32, leading, coefficients, at + 1, x)
-  step_holds_within(
-    step,
-    sum_after(leading, coefficients, at),
-    coefficients[at],
-    lowest,
-    highest,
-    x.binade,
-    x.binade,
-  )
   step_is_fused(step, so_far, x, coefficients[at], so_far.mul_add(x, coefficients[at]))
-  unfold horner_sum(leading, coefficients, at + 1, x)
 }
 
 // What `Step.applied_to` works out, with its wrapping addition.
@@ -202,8 +159,6 @@ proof fn product_has_room(word: Int, product: Int, shift: Int) {
   } else {
     -(1 << 63) + 2 * half_step < sum < -(1 << 62)
   }
-
-  cases shift
 }
 
 proof fn step_is_fused(
@@ -233,10 +188,8 @@ proof fn step_is_fused(
   binade = next_sum(sum.is_negative, coefficient).binade
   product = Int(total.significand) * x.significand
   shift = step.shift - x.binade
-  prove 1 << 60 <= product.abs() < 1 << 62, (product < 0) == sum.is_negative
   product_has_room(word, product, shift)
   low = word + (product >> shift)
-  prove raised == low + half_step
 
   exact = product_value(total, x) + value(coefficient)
   bit = word_unit(binade)
@@ -244,9 +197,8 @@ proof fn step_is_fused(
   product_of_fields(total, x)
   value_of_fields(coefficient)
   unit_of_sum(binade + least_exponent - 32, 32 + drop_for(sum.is_negative, coefficient))
-  prove value(coefficient) == word * bit by { cases drop_for(sum.is_negative, coefficient) == 0 }
+  prove value(coefficient) == word * bit
   shift_rounds_down(product, total.binade + x.binade + 2 * least_exponent, shift)
-  prove low * bit <= exact < (low + 1) * bit
   if raised % (1 << 32) != 0 {
     planned = Float40 { significand: i32(raised >> 32), binade: i32(binade) }
     word_is_nearest(planned, low, low + 1, exact)
@@ -258,8 +210,6 @@ proof fn rounding_is_unique(x: Float40, y: Float40, exact: Int) {
   require is_rounded(x, exact), is_rounded(y, exact), exact != 0
   claim x == y
 
-  unfold is_rounded(x, exact)
-  unfold is_rounded(y, exact)
   low = min(x.unsigned_bits(), y.unsigned_bits())
   high = max(x.unsigned_bits(), y.unsigned_bits())
   if low < high {
@@ -267,7 +217,6 @@ proof fn rounding_is_unique(x: Float40, y: Float40, exact: Int) {
     values_are_in_order(low + 1, high)
   }
 
-  prove x.unsigned_bits() == y.unsigned_bits()
   fields_are_in_order(x, y)
   fields_are_in_order(y, x)
 }

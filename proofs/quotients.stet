@@ -19,15 +19,9 @@ proof fn sticky_ratio_is_enough(code: Int, word: Int, exponent: Int, top: Int, b
 
   claim is_nearest_ratio(code, top, bottom)
 
-  unfold is_nearest_ratio(code, top, bottom)
-  if top == word * bit * bottom {
-    scaling_keeps_order(boundary(code - 1), 2 * word * bit, bottom)
-    scaling_keeps_order(boundary(code), 2 * word * bit, bottom)
-  } else {
+  if top != word * bit * bottom {
     no_boundary_is_near(code, word, exponent)
     if code > 0 { no_boundary_is_near(code - 1, word, exponent) }
-    scaling_keeps_order(boundary(code - 1), 2 * (word - 1) * bit, bottom)
-    scaling_keeps_order(boundary(code), 2 * (word + 1) * bit, bottom)
   }
 }
 
@@ -45,7 +39,6 @@ proof fn quotient_is_right(x: Float40, a: Float40, b: Float40, places: Int) {
   top = a.magnitude() << places
   bottom = b.magnitude()
   quotient_bound(top, bottom, 1 << 31)
-  prove word >= 1 << 32
   prove 2 * top == word * bottom
     or (word % 2 == 1 and (word - 1) * bottom < 2 * top < (word + 1) * bottom)
 
@@ -55,11 +48,8 @@ proof fn quotient_is_right(x: Float40, a: Float40, b: Float40, places: Int) {
   units_cancel(a.binade + least_exponent, b.binade + least_exponent, places + 1)
   prove value(a).abs() == a.magnitude() * unit(a.binade + least_exponent)
   prove value(b).abs() == bottom * unit(b.binade + least_exponent)
-  prove value(a).abs() * unit(0) == 2 * top * scale by { cases places == 32 }
+  prove value(a).abs() * unit(0) == 2 * top * scale
   scaling_keeps_order(2 * top, word * bottom, scale)
-  scaling_keeps_order((word - 1) * bottom, 2 * top, scale)
-  scaling_keeps_order(2 * top, (word + 1) * bottom, scale)
-  unfold is_rounded(x, with_sign(is_negative, word * unit(exponent)))
   sticky_ratio_is_enough(
     x.unsigned_bits(),
     word,
@@ -87,11 +77,7 @@ proof fn odd_factor_has_no_twos(odd: Int, other: Int, multiple: Int, places: Int
   decreases places
   claim other >= 1 << places
 
-  if places > 0 {
-    shift_of_sum(1, places - 1)
-    prove other == 2 * (multiple * (1 << (places - 1)) - (odd / 2) * other)
-    odd_factor_has_no_twos(odd, other / 2, multiple, places - 1)
-  }
+  if places > 0 { odd_factor_has_no_twos(odd, other / 2, multiple, places - 1) }
 }
 
 // A tie has 32 significant bits, so its product with the divisor would have more than the dividend.
@@ -125,10 +111,7 @@ proof fn quick_quotient_is_right(x: Float40, a: Float40, b: Float40, spare_bits:
   word = with_sign(is_negative, sticky * if spare_bits == 1 { 1 << 30 } else { 1 << 29 })
   exact = with_sign(is_negative, sticky * unit(a.binade - b.binade - 33))
   quotient_is_never_a_tie(a.magnitude(), b.magnitude())
-  prove a.is_ordinary()
-  prove excess(word, x).abs() < half_step by { cases spare_bits == 1 }
   unit_of_sum(x.binade + least_exponent - 32, 31 - spare_bits)
-  prove exact == word * word_unit(x.binade) by { cases spare_bits == 1, is_negative }
   word_is_nearest(x, word, word, exact)
   quotient_is_right(x, a, b, 32)
 }

@@ -5,8 +5,6 @@ part of forty
 proof fn product_is_bounded(a: Int, most: Int, b: Int) {
   require a.abs() <= most
   claim (a * b).abs() <= most * b.abs()
-
-  scaling_keeps_order(a.abs(), most, b.abs())
 }
 
 // A cubic that passes `is_accurate` is within the tolerance of the true root.
@@ -26,27 +24,26 @@ proof fn cubic_is_close(cubic: Cubic, piece: Piece, offset: Int, square: Int, cu
   slope = Int(cubic.slope)
   bend = Int(cubic.bend)
   twist = Int(cubic.twist)
-  product_is_bounded(offset, reach, offset)
   prove 0 <= square <= reach
-  product_is_bounded(square, reach, offset)
-  prove cube.abs() <= reach
   off_square = offset * offset - reach * square
   off_cube = square * offset - reach * cube
-  constant = root * root - middle_of(piece) * scale_of(piece)
   linear = 2 * root * slope - scale_of(piece)
   quadratic = reach * slope * slope - 2 * root * bend
   third = 2 * root * twist - 2 * reach * slope * bend
+
+  // These are the terms that `is_accurate` adds up. Each is bounded in turn below.
   prove estimate * estimate - radicand
-    == constant
+    == root * root
+      - middle_of(piece) * scale_of(piece)
       + offset * linear
       + square * quadratic
       + cube * third
-      + off_square * (slope * slope)
-      - 2 * off_cube * (slope * bend)
-      + (square * square) * (bend * bend)
-      + 2 * (offset * cube) * (slope * twist)
-      - 2 * (square * cube) * (bend * twist)
-      + (cube * cube) * (twist * twist)
+      + off_square * slope * slope
+      - 2 * off_cube * slope * bend
+      + square * square * bend * bend
+      + 2 * offset * cube * slope * twist
+      - 2 * square * cube * bend * twist
+      + cube * cube * twist * twist
 
   product_is_bounded(offset, reach, linear)
   product_is_bounded(square, reach, quadratic)
@@ -58,7 +55,6 @@ proof fn cubic_is_close(cubic: Cubic, piece: Piece, offset: Int, square: Int, cu
   term_is_bounded(square, cube, bend, twist)
   term_is_bounded(cube, cube, twist, twist)
   product_is_bounded(offset, reach, slope)
-  product_is_bounded(square, reach, bend)
   product_is_bounded(cube, reach, twist)
   prove (estimate * estimate - radicand).abs() < tolerance * (2 * estimate - tolerance)
 }
@@ -70,15 +66,11 @@ proof fn term_is_bounded(power: Int, other_power: Int, factor: Int, other_factor
 
   claim (power * other_power * factor * other_factor).abs() <= reach * reach * factor * other_factor
 
-  product_is_bounded(power, reach, other_power)
-  mul_nonnegative(factor, other_factor)
   product_is_bounded(power * other_power, reach * reach, factor * other_factor)
 }
 
 internal proof fn squares_are_in_order(low: Int, high: Int) {
   claim if low.abs() <= high { low * low <= high * high }
-
-  product_grows(low.abs(), low.abs(), high, high)
 }
 
 // An estimate that was raised by the tolerance and a half is too high by at most 1, and only if
@@ -97,14 +89,7 @@ proof fn root_is_at_most_one_over(raised: Int, radicand: Int) {
   claim if raised % place > 2 * tolerance { root * (root - 1) < radicand }
   claim if root * (root - 1) < radicand { root < 2 * hidden_bit } else { root > hidden_bit }
 
-  squares_are_in_order(high, root * place + place / 2)
-  prove radicand <= root * (root + 1)
-  squares_are_in_order(root, hidden_bit - 1)
-  prove root >= hidden_bit
-  squares_are_in_order(root * place - 3 * place / 2, low)
   squares_are_in_order(root * place - place / 2, low)
-  prove (root - 1) * (root - 2) < radicand
-  product_grows(2 * hidden_bit, 2 * hidden_bit - 1, root - 1, root - 2)
 }
 
 proof fn root_is_right(x: Float40, a: Float40, doublings: Int) {
@@ -124,26 +109,19 @@ proof fn root_is_right(x: Float40, a: Float40, doublings: Int) {
   unit_of_product(exponent, exponent)
   unit_of_sum(2 * exponent, fraction_width + doublings)
   unfold unit(0)
-  prove unit(a.binade + least_exponent) * unit(0) == radicand_for(1, doublings) * (step * step) by {
-    cases doublings == 0
-  }
 
   multiply_both_sides(
     unit(a.binade + least_exponent) * unit(0),
     radicand_for(1, doublings) * (step * step),
     a.significand,
   )
-  prove value(a) * unit(0) == radicand * (step * step) by { cases doublings == 0 }
 
   binade_is_even(x.binade, root)
   binade_is_even(x.binade, root + 1)
   prove boundary(code) == (2 * root + 1) * step
   scaling_keeps_order(4 * radicand, (2 * root + 1) * (2 * root + 1), step * step)
-  prove 4 * radicand * (step * step) < boundary(code) * boundary(code)
   if root > hidden_bit {
-    binade_is_even(x.binade, root - 1)
     prove boundary(code - 1) == (2 * root - 1) * step
-    scaling_keeps_order((2 * root - 1) * (2 * root - 1), 4 * radicand, step * step)
   } else {
     next_value_is_larger(code - 1)
     squares_are_in_order(boundary(code - 1) + 1, 2 * hidden_bit * step)
@@ -151,5 +129,4 @@ proof fn root_is_right(x: Float40, a: Float40, doublings: Int) {
   }
 
   prove boundary(code - 1) * boundary(code - 1) < 4 * radicand * (step * step)
-  unfold is_nearest_root(code, value(a) * unit(0))
 }

@@ -11,16 +11,10 @@ proof fn sticky_shift_stands_for(word: u64, exponent: Int, distance: Int) {
   unit_of_sum(exponent, distance)
   if distance < 64 {
     down = Int(word >> distance)
-    prove down * scale <= word < (down + 1) * scale
     prove shifted == if down * scale == word or down % 2 == 1 { down } else { down + 1 }
   } else {
-    shift_of_sum(64, distance - 64)
     prove word < scale, shifted == min(word, 1)
   }
-
-  scaling_keeps_order((shifted - 1) * scale, word, unit(exponent))
-  scaling_keeps_order(word, (shifted + 1) * scale, unit(exponent))
-  scaling_keeps_order(word, shifted * scale, unit(exponent))
 }
 
 // The guard, round and sticky bits decide as the exact answer would.
@@ -33,7 +27,6 @@ proof fn word_is_rounded(word: Int, binade: Int, steps: Int, size: Int) {
 
   claim is_nearest(min(binade * hidden_bit + steps, infinity_bits), size)
 
-  bit = unit(binade + least_exponent - 33)
   unit_of_sum(binade + least_exponent - 33, 33)
   nearest_in_binade(binade, steps, size)
 }
@@ -48,23 +41,13 @@ proof fn no_boundary_is_near(code: Int, word: Int, exponent: Int) {
 
   binade = max(code / hidden_bit - 1, 0)
   steps = code - binade * hidden_bit
-  step = unit(binade + least_exponent)
   places = binade + least_exponent - exponent
   binade_is_even(binade, steps)
   binade_is_even(binade, steps + 1)
-  prove boundary(code) == (2 * steps + 1) * step
   if places >= 2 {
     unit_of_sum(exponent, places)
-    shift_of_sum(2, places - 2)
     quarter = (2 * steps + 1) * (1 << (places - 2))
-    prove boundary(code) == 4 * quarter * bit
-    scaling_keeps_order(2 * quarter, word - 1, bit)
     scaling_keeps_order(2 * quarter, word + 1, bit)
-  } else {
-    unit_of_sum(binade + least_exponent, 1 - places)
-    unit_of_sum(exponent, 1)
-    prove step <= 2 * bit
-    product_grows(2 * steps + 1, step, word - 1, 2 * bit)
   }
 }
 
@@ -77,11 +60,8 @@ proof fn sticky_bit_is_enough(x: Float40, is_negative: Bool, word: Int, exponent
 
   if size != word * unit(exponent) {
     code = x.unsigned_bits()
-    scaling_keeps_order(0, word - 1, unit(exponent))
     no_boundary_is_near(code, word, exponent)
     if code > 0 { no_boundary_is_near(code - 1, word, exponent) }
-    unfold is_rounded(x, with_sign(is_negative, size))
-    unfold is_rounded(x, with_sign(is_negative, word * unit(exponent)))
   }
 }
 
@@ -92,9 +72,7 @@ proof fn sum_stands_for(larger: Scaled, smaller: Scaled, is_subtraction: Bool) {
   spec total = (larger.significand + with_sign(is_subtraction, shifted)).abs()
   spec exact = larger.value() + with_sign(is_subtraction, smaller.value())
 
-  require are_ready_to_add(larger, smaller),
-    larger.exponent >= smaller.exponent,
-    larger.exponent - smaller.exponent < 10_000
+  require are_ready_to_add(larger, smaller), larger.exponent >= smaller.exponent
 
   claim stands_for(total, larger.exponent, exact.abs())
   claim total >= 1 << 32 or exact.abs() == total * unit(larger.exponent)
@@ -107,14 +85,10 @@ proof fn sum_stands_for(larger: Scaled, smaller: Scaled, is_subtraction: Bool) {
   signed = larger.significand + with_sign(is_subtraction, shifted)
   if gap <= 1 {
     unit_of_sum(smaller.exponent, gap)
-    prove smaller.value() == shifted * bit by { cases gap == 0 }
-    prove exact == signed * bit
-    scaling_keeps_order(signed, 0, bit)
+    prove smaller.value() == shifted * bit
   } else {
     prove shifted <= 1 << 61
     prove total == signed, total >= 1 << 32
-    prove stands_for(total, larger.exponent, exact)
-    scaling_keeps_order(0, total - 1, bit)
   }
 }
 
@@ -122,7 +96,6 @@ proof fn encoded_value(x: Float40) {
   require x.is_ordinary()
   claim with_sign(x.is_sign_negative(), x.as_encoded().value()) == value(x)
 
-  unfold value(x)
   encoded = x.as_encoded()
   unit_of_sum(encoded.exponent, 32)
   binade_is_even(encoded.exponent - least_exponent + 32, encoded.significand >> 32)

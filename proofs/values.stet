@@ -5,20 +5,12 @@ part of forty
 proof fn unit_of_sum(exponent: Int, places: Int) {
   require exponent >= grain_exponent, places >= 0
   claim unit(exponent + places) == (1 << places) * unit(exponent)
-
-  unfold unit(exponent + places)
-  unfold unit(exponent)
-  shift_of_sum(places, exponent - grain_exponent)
 }
 
 // The encodings of a binade are evenly spaced, up to and including the first of the next one.
 proof fn binade_is_even(binade: Int, steps: Int) {
   require binade >= 0, 0 <= steps <= 2 * hidden_bit, binade == 0 or steps >= hidden_bit
   claim value_at(binade * hidden_bit + steps) == steps * unit(binade + least_exponent)
-
-  unfold value_at(binade * hidden_bit + steps)
-  unit_of_sum(binade + least_exponent, 1)
-  cases steps == 2 * hidden_bit
 }
 
 proof fn next_value_is_larger(code: Int) {
@@ -26,7 +18,6 @@ proof fn next_value_is_larger(code: Int) {
   claim 0 <= value_at(code) < value_at(code + 1)
 
   binade = max(code / hidden_bit - 1, 0)
-  binade_is_even(binade, code - binade * hidden_bit)
   binade_is_even(binade, code - binade * hidden_bit + 1)
 }
 
@@ -58,14 +49,6 @@ proof fn nearest_in_binade(binade: Int, steps: Int, size: Int) {
     next_value_is_larger(code)
   }
 
-  if code > 0 {
-    if steps > hidden_bit or binade == 0 {
-      binade_is_even(binade, steps - 1)
-    } else {
-      next_value_is_larger(code - 1)
-    }
-  }
-
   if code > infinity_bits {
     values_are_in_order(infinity_bits - 1, code - 1)
     values_are_in_order(infinity_bits, code)
@@ -76,8 +59,6 @@ proof fn unit_of_product(a: Int, b: Int) {
   require a >= grain_exponent, b >= grain_exponent, a + b >= grain_exponent
   claim unit(a) * unit(b) == unit(a + b) * (1 << -grain_exponent)
 
-  unfold unit(a)
-  unit_of_sum(b, a - grain_exponent)
   unit_of_sum(a + b, -grain_exponent)
 }
 
@@ -85,15 +66,11 @@ proof fn value_of_fields(x: Float40) {
   claim if x.is_ordinary() { value(x) == x.significand * unit(x.binade + least_exponent) }
   claim if x.is_zero() { value(x) == 0 }
 
-  unfold value(x)
   if is_normal(x.binade) {
     binade_is_even(x.binade, x.magnitude())
   } else if x.is_subnormal() {
-    binade_is_even(0, x.unsigned_bits())
     unit_of_sum(x.binade + least_exponent, -x.binade)
     prove x.unsigned_bits() * (1 << -x.binade) == x.magnitude()
-  } else {
-    binade_is_even(0, 0)
   }
 }
 
@@ -108,16 +85,8 @@ internal proof fn product_of_fields(a: Float40, b: Float40) {
 
   value_of_fields(a)
   value_of_fields(b)
-  unfold product_value(a, b)
   if a.is_ordinary() and b.is_ordinary() {
     unit_of_product(a.binade + least_exponent, b.binade + least_exponent)
-    multiply_both_sides(
-      unit(a.binade + least_exponent) * unit(b.binade + least_exponent),
-      unit(exponent) * (1 << -grain_exponent),
-      a.significand * b.significand,
-    )
-    prove value(a) * value(b)
-      == a.significand * b.significand * unit(exponent) * (1 << -grain_exponent)
   }
 }
 
@@ -126,23 +95,5 @@ proof fn number_is_rounded(x: Float40) {
   require x.is_finite()
   claim is_rounded(x, value(x))
 
-  unfold value(x)
-  unfold is_rounded(x, value(x))
   next_value_is_larger(x.unsigned_bits())
-  if x.unsigned_bits() > 0 { next_value_is_larger(x.unsigned_bits() - 1) }
-}
-
-proof fn zero_is_rounded(x: Float40) {
-  require x.is_zero()
-  claim is_rounded(x, 0)
-
-  number_is_rounded(x)
-  value_of_fields(x)
-}
-
-proof fn only_zero_is_rounded_from_zero(x: Float40) {
-  claim if is_rounded(x, 0) { x.is_zero() }
-
-  unfold is_rounded(x, 0)
-  if x.unsigned_bits() > 0 { next_value_is_larger(x.unsigned_bits() - 1) }
 }

@@ -21,19 +21,12 @@ proof fn word_is_nearest(x: Float40, low: Int, high: Int, exact: Int) {
 
   unit_of_sum(x.binade + least_exponent - 32, 32)
   center = x.significand << 32
-  scaling_keeps_order(center - half_step, low, bit)
   scaling_keeps_order(high, center + half_step, bit)
   if low > 0 {
-    scaling_keeps_order(1 << 62, low, bit)
-    scaling_keeps_order(high, 1 << 63, bit)
     nearest_in_binade(x.binade, x.significand, exact)
   } else {
-    scaling_keeps_order(-(1 << 63), low, bit)
-    scaling_keeps_order(high, -(1 << 62), bit)
     nearest_in_binade(x.binade, -x.significand, -exact)
   }
-
-  unfold is_rounded(x, exact)
 }
 
 proof fn quick_product_is_right(x: Float40, a: Float40, b: Float40, shortfall: Int) {
@@ -44,10 +37,9 @@ proof fn quick_product_is_right(x: Float40, a: Float40, b: Float40, shortfall: I
 
   claim is_product(x, a, b)
 
-  prove a.is_ordinary(), b.is_ordinary()
   product_of_fields(a, b)
   unit_of_sum(x.binade + least_exponent - 32, 1 + shortfall)
-  prove product_value(a, b) == word * word_unit(x.binade) by { cases shortfall == 0 }
+  prove product_value(a, b) == word * word_unit(x.binade)
   word_is_nearest(x, word, word, product_value(a, b))
 }
 
@@ -74,11 +66,7 @@ proof fn shift_rounds_down(word: Int, exponent: Int, distance: Int) {
 
   scale = 1 << distance
   unit_of_sum(exponent, distance)
-  if distance > 63 { shift_of_sum(63, distance - 63) }
   prove shifted * scale <= word < (shifted + 1) * scale
-  prove if distance <= 32 and word % (1 << 32) == 0 { word == shifted * scale }
-  scaling_keeps_order(shifted * scale, word, unit(exponent))
-  scaling_keeps_order(word, (shifted + 1) * scale, unit(exponent))
 }
 
 spec fn aligned_term(x: Float40, binade: Int) -> Int {
@@ -97,10 +85,7 @@ proof fn term_is_bracketed(x: Float40, binade: Int) {
 
   value_of_fields(x)
   if not x.is_zero() {
-    unit_of_sum(x.binade + least_exponent - 32, 32)
     shift_rounds_down(Int(x.significand) << 32, x.binade + least_exponent - 32, binade - x.binade)
-  } else {
-    prove term == 0 or term == -1
   }
 }
 
@@ -145,28 +130,24 @@ proof fn shifted_sum_is_right(
 
   claim is_sum(x, a, b)
 
-  prove a.is_finite(), b.is_finite()
   term_is_bracketed(a, terms.binade)
   term_is_bracketed(b, terms.binade)
   exact = value(a) + value(b)
   bit = word_unit(x.binade)
   unit_of_sum(terms.binade + least_exponent - 32, 1)
   unit_of_sum(x.binade + least_exponent - 32, shift)
-  prove 2 * word_unit(terms.binade) == (1 << shift) * bit
   if (a.binade - b.binade).abs() <= 31 {
     prove terms.left % 2 == 0, terms.right % 2 == 0
-    prove exact == (half << shift) * bit
     word_is_nearest(x, half << shift, half << shift, exact)
   } else {
     prove terms.left.abs() < 1 << 31 or terms.right.abs() < 1 << 31
     prove shift == 1 or shift == 2
     low = sum * shift
     if (a.binade - b.binade).abs() == 32 {
-      prove exact == low * bit by { cases shift == 1 }
       word_is_nearest(x, low, low, exact)
     } else {
       prove terms.left.abs() <= 1 << 30 or terms.right.abs() <= 1 << 30
-      prove low * bit <= exact <= (low + shift) * bit by { cases shift == 1 }
+      prove low * bit <= exact <= (low + shift) * bit
       word_is_nearest(x, low, low + shift, exact)
     }
   }
@@ -178,8 +159,6 @@ proof fn shortfall_stops_at_tie(x: Float40, sum: Int, shift: Int) {
   require 0 <= shift < 32, is_normalized(sum << shift), excess(sum << shift, x) < half_step
   claim excess((sum + 1) << shift, x) <= half_step
   claim (sum + 1) << shift <= if sum > 0 { 1 << 63 } else { -(1 << 62) }
-
-  cases shift
 }
 
 proof fn quick_fusion_is_right(
@@ -237,7 +216,6 @@ proof fn quick_fusion_is_right(
 
   unit_of_sum(exponent - shift, shift)
   shortfall_stops_at_tie(x, sum, shift)
-  prove sum * unit(exponent) == (sum << shift) * word_unit(x.binade)
   prove (sum + 1) * unit(exponent) == ((sum + 1) << shift) * word_unit(x.binade)
   word_is_nearest(x, sum << shift, (sum + 1) << shift, exact)
 }

@@ -99,10 +99,6 @@ pub inline fn Float40.div(self, divisor: Float40) -> Float40 {
   spec is_negative = @is_sign_negative() != divisor.is_sign_negative()
   prove signed == if is_negative { -quotient - 1 } else { quotient }
   significand = (signed + spare_bits) >> spare_bits
-  prove hidden_bit <= significand.abs() < 2 * hidden_bit
-  prove significand == with_sign(is_negative, (quotient + spare_bits) >> spare_bits) by {
-    cases spare_bits == 1
-  }
 
   answer = Float40 { significand: i32(significand), binade: i32(binade) }
   proof quick_quotient_is_right(answer, self, divisor, spare_bits)

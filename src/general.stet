@@ -11,8 +11,13 @@ fn general_add(a: Float40, b: Float40) -> Float40 {
   // With 32 spare bits, nothing falls off the smaller term unless it's too small to cancel much.
   first = a.as_encoded()
   second = b.as_encoded()
-  proof encoded_value(a)
-  proof encoded_value(b)
+
+  // Each is still worth what its term is.
+  proof {
+    encoded_value(a)
+    encoded_value(b)
+  }
+
   round_sum(a.is_sign_negative(), first, b.is_sign_negative(), second)
 }
 
@@ -21,9 +26,8 @@ fn add_special(a: Float40, b: Float40) -> Float40 {
   require not (a.is_ordinary() and b.is_ordinary())
   claim is_sum(result, a, b) by {
     value_of_fields(a)
-    value_of_fields(b)
+    value_of_fields(b)  // Either may be the zero.
     if result.is_finite() { number_is_rounded(result) }
-    value_of_fields(result)
   }
 
   if a.is_nan() or b.is_nan() { return nan }
@@ -81,15 +85,11 @@ inline fn round_sum(is_a_negative: Bool, a: Scaled, is_b_negative: Bool, b: Scal
     } else {
       sum_stands_for(b, a, are_opposed)
     }
-
-    zero_is_rounded(zero)
   }
 
-  prove stands_for(total, exponent, exact.abs()), (exact == 0) == (total == 0)
   if total == 0 { return zero }
 
   is_negative = is_b_negative != (are_opposed & (left > right))
-  prove exact == with_sign(is_negative, exact.abs())
   sum = round(is_negative, total, exponent)
   proof sticky_bit_is_enough(sum, is_negative, total, exponent, exact.abs())
   sum
@@ -100,7 +100,6 @@ simd fn general_mul(a: Float40, b: Float40) -> Float40 {
   claim is_product(result, a, b)
 
   proof if a.is_finite() and b.is_finite() { product_of_fields(a, b) }
-  proof zero_is_rounded(zero.negated_if(a.is_sign_negative() != b.is_sign_negative()))
   is_negative = a.is_sign_negative() != b.is_sign_negative()
   if not (a.is_ordinary() & b.is_ordinary()) { return mul_special(is_negative, a, b) }
 
@@ -174,8 +173,6 @@ fn mul_add_special(a: Float40, b: Float40, addend: Float40) -> Float40 {
 
   proof value_of_fields(addend)
   proof if a.is_finite() and b.is_finite() { product_of_fields(a, b) }
-  proof if a.is_ordinary() and b.is_ordinary() { unpacked_values(a, b) }
-  proof only_zero_is_rounded_from_zero(general_mul(a, b))
   proof value_of_fields(general_mul(a, b))
 
   // Here the product is exact, so the addition is the only rounding.

@@ -20,7 +20,6 @@ pub inline fn from_int(n: Int) -> Float40 {
     return answer
   }
 
-  proof zero_is_rounded(zero)
   if n == 0 { return zero }
   shift = spare_sign_bits(n)
   if round_to_even(n <<% shift, unit_binade + 32 - shift) is some(answer) {

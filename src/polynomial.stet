@@ -60,18 +60,19 @@ fn plan_for<n>(leading: Float40, coefficients: [Float40; n]) -> Plan<n>? {
 
     spec (was_lowest, was_highest) = (lowest, highest)
     while not stays_in_binade(word.abs(), is_reduced, shift - lowest) {
-      invariant was_lowest <= lowest <= highest
+      invariant was_lowest <= lowest <= highest  // The range only narrows.
 
       if lowest >= highest { return none }
       lowest += 1
     }
 
     while highest > lowest and not stays_in_binade(word.abs(), is_reduced, shift - highest) {
-      invariant lowest <= highest <= was_highest
+      invariant lowest <= highest <= was_highest  // It narrows from this end too.
 
       highest -= 1
     }
 
+    // The new step holds in the narrower range, and the earlier ones still do.
     prove step_holds(steps[at], Sum { is_negative, binade }, coefficient, lowest, highest) by {
       unfold step_holds(steps[at], Sum { is_negative, binade }, coefficient, lowest, highest)
     }
@@ -126,6 +127,7 @@ pub inline fn Polynomial.at_each<n, count>(self, xs: [Float40; count]) -> [Float
 
   var answers = [zero; count]
   for lane in 0..count {
+    // A caller proves this again at its own sizes, so it's spelled out and not left to be found.
     invariant every k in 0..lane { answers[k] == horner_sum(@leading, @coefficients, n, xs[k]) }
 
     answers[lane] = horner(@leading, @coefficients, xs[lane])
@@ -143,6 +145,7 @@ inline fn Polynomial.by_plan<n, count>(self, xs: [Float40; count]) -> [Float40; 
 
   plan = try @plan
   for lane in 0..count {
+    // The plan covers each number so far.
     invariant every k in 0..lane {
       xs[k].significand > 0 and plan.lowest <= xs[k].binade <= plan.highest
     }
@@ -162,6 +165,8 @@ inline fn Polynomial.by_plan<n, count>(self, xs: [Float40; count]) -> [Float40; 
     step = plan.steps[at]
     for lane in 0..count {
       invariant every k in 0..lane { is_total(totals[k], @leading, @coefficients, at + 1, xs[k]) }
+
+      // The other lanes are a step behind.
       invariant every k in lane..count { is_total(totals[k], @leading, @coefficients, at, xs[k]) }
 
       proof step_is_right(
@@ -182,6 +187,7 @@ inline fn Polynomial.by_plan<n, count>(self, xs: [Float40; count]) -> [Float40; 
 
   var answers = [zero; count]
   for lane in 0..count {
+    // This is spelled out for a caller's sizes too.
     invariant every k in 0..lane { answers[k] == horner_sum(@leading, @coefficients, n, xs[k]) }
 
     proof total_is_a_number(totals[lane], @leading, @coefficients, xs[lane])

@@ -33,8 +33,7 @@ inline fn rounded_root(significand: Magnitude, doublings: Int) -> Magnitude {
   cube = (square * offset) >> power_shift
   raised = cubic.raised_root + offset * cubic.slope - square * cubic.bend + cube * cubic.twist
   root = raised >> spare_width
-  prove is_accurate(cubic, at)
-  prove significand == middle_of(at) + offset
+  prove is_accurate(cubic, at), significand == middle_of(at) + offset  // It's the right piece.
   proof cubic_is_close(cubic, at, offset, square, cube)
   proof root_is_at_most_one_over(raised, radicand_for(significand, doublings))
   if raised & ((1 << spare_width) - 1) > 2 * tolerance { return root }

@@ -41,7 +41,6 @@ inline fn aligned(left: Int, left_binade: Int, right: Int, right_binade: Int) ->
   gap = left_binade - right_binade
   shifts = shifts_by_gap.entries[widest_gap + gap]
   prove holds_shifts(shifts, gap)
-  prove shifts & 63 == (-gap).clamp(0, 63), (shifts >> 8) & 63 == gap.clamp(0, 63)
   Aligned {
     left: left >> Int(shifts & 63),
     right: right >> Int((shifts >> 8) & 63),

@@ -65,17 +65,28 @@ On one core of a 2 GHz Xeon, the theodolite fixes a landmark in about 220 ns, an
 Each operation has a quick path for normal answers, and falls back on general code that takes 10 to 30 ns. So it's slower on subnormals, infinities and NaNs. `tmp/bench arithmetic tiny` shows that, and `alike`, `whole` and `anything` time other kinds of operand.
 
 ## What's proved
-These hold for every input (proved.stet):
-- `bits()` gives back exactly what `from_bits` was given.
+These hold for every input, through the quick paths and the general code alike. The laws are in proved.stet, each operation's exact answer is in src/answers.stet, and the reasons are in proofs/.
+- **Correct rounding.** On finite operands, `add`, `sub`, `mul`, `div`, `mul_add`, `sqrt` and `from_int` give the number that's nearest to the exact answer, and the even one in a tie. That includes subnormals, and terms that nearly cancel. An answer that rounds to zero keeps its sign, and terms that cancel exactly give +0 unless both are -0.
 - Subtracting two finite numbers gives zero only if they're equal.
 - Numbers compare by their true values, and a NaN is unordered.
-- Arithmetic on a NaN gives a NaN, and neither a NaN nor an infinity converts to an integer.
-- The arithmetic, comparisons and conversions always finish, and the compiler checks that they don't allocate. Apart from `sqrt`, they're also proved never to panic.
+- **Overflow and invalid operations.** On finite operands, the answer is an infinity just when the exact one is half a step or more past `largest`, or a number other than zero is divided by zero. It's a NaN just when an operand is a NaN or the operation is invalid. An infinite operand never gives a finite answer, unless it's the divisor.
+- `to_int` and `round_to_int` give the right integer, and give none just for a NaN, an infinity or a number that doesn't fit an Int.
+- **Polynomials** give exactly what a `mul_add` for each coefficient does.
+- `bits()` gives back exactly what `from_bits` was given. `is_zero`, `is_nan` and the like go by those bits, and `neg` and `abs` change only the sign.
+- **Nothing in the package panics.** It says `must not panic`, and a program that uses it can too. The arithmetic, comparisons, conversions and polynomials always finish, and the compiler checks that they don't allocate.
+
+The proofs stop in two places:
+- Stet proves generic code one size at a time. So what's said of polynomials is proved for degrees 0 to 8 and 16, with `at` and with one size of `at_each` for each, and for the sizes that the demo and the scripts use. The proof doesn't depend on the size, but at any other it's only made by your own program's `stet prove`.
+- The square root's proof starts from a bound on the error of each cubic in its table. That bound is worked out and checked each time the package is built, and the build fails if it's too large.
 
 ## What's only tested
-- **Correct rounding.** Arithmetic and conversions are compared with a slow model on very wide integers (tests/exact.stet). The arithmetic gets every combination of 40 edge cases, and 1.2 million random ones that favor ties, cancellation, subnormals and overflow. The processor's own floats give a second opinion on signs, infinities and NaNs.
-- **That tuning changed no answer.** The untuned code is kept in tests/. It's compared bit for bit on 20 million hard cases of each operation, every angle, and 400,000 sets of sightings.
-- **Polynomials,** on five million random ones, against a `mul_add` for each coefficient. That they don't panic is only tested too.
-- **Square roots.** Each of the 2^31 significands from 1 up to 4 is checked by squaring, which also shows that none of them panics.
+- **Printing,** apart from that it doesn't panic, and the values of the constants.
 - **That no hardware float is used,** by a search of the source.
-- **Printing, and all of the theodolite,** including its refusal of bearings that don't meet.
+- **All of the theodolite.** As it runs, it checks that two bearings meet, with a margin for its own rounding, and that the fix is finite. Its refusals are compared with 64-bit geometry on two million pairs of bearings, most of which only just meet or only just don't. Their baselines run in every direction, and are from a subnormal to 2^100 m long. The errors above are measured again by each full run of the tests.
+- **That tuning changed none of the theodolite's answers.** Its untuned code is kept in tests/, and compared bit for bit on every angle and 400,000 sets of sightings.
+
+The proofs are about the source, so the built code is tested too:
+- Arithmetic and conversions are compared with a slow model on very wide integers (tests/exact.stet). The arithmetic gets every combination of 40 edge cases, and 1.2 million random ones that favor ties, cancellation, subnormals and overflow. The processor's own floats give a second opinion on signs, infinities and NaNs.
+- Each operation is compared with its untuned version on 20 million hard cases.
+- Ten million random polynomials, of degrees 1, 2, 3, 4, 6 and 12, are compared with a `mul_add` for each coefficient.
+- The square root of each of the 2^31 significands from 1 up to 4 is checked by squaring.

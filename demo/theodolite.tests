@@ -16,6 +16,14 @@ test "a right triangle on a baseline of a kilometer" {
   expect described(fix) == "250.00000 433.01270 502.00000 707.10678"
 }
 
+test "the same triangle has the same shape on a baseline of 2^-200 m" {
+  var second = sighting(0, 0, 300 * degree)
+  second.station.east = forty.from_bits((255 - 200) << 30)
+  fix = triangulate(sighting(0, 0, 30 * degree, 45 * degree), second)
+  in_baselines = [fix.position.east, fix.range].map(x => widened(x.div(second.station.east)))
+  expect in_baselines.map(x => x.to_fixed(8)) == ["0.25000000", "0.70710678"]
+}
+
 test "a landmark can be below the station" {
   fix = triangulate(sighting(0, 0, 180 * degree, -45 * degree), sighting(10, 0, 225 * degree))
   expect described(fix) == "0.00000 -10.00000 -8.00000 14.14214"

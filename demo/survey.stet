@@ -79,7 +79,7 @@ fn counts(radians: F64) -> Int {
 }
 
 // The point on the first sight line that lies in the second one's vertical plane.
-fn intersection(first: Sighting, second: Sighting) -> Place {
+pub fn intersection(first: Sighting, second: Sighting) -> Place {
   along = direction(first)
   across = direction(second)
   baseline = place_of(second.station) - place_of(first.station)

@@ -1,4 +1,5 @@
-// Checks two million pairs of bearings, most of which only just meet or only just don't.
+// Checks the refusals of two million pairs of bearings, most of which only just meet or only just
+// don't. It checks the fixes from as many more.
 
 import parallel
 import random
@@ -11,6 +12,10 @@ fn first_misjudgment(batch: Int) -> Text? {
   var rng = random.stream(6, batch)
   for _ in 0..batch_size {
     if bearings.find_misjudgment(edit rng) is some(description) { return description }
+  }
+
+  for _ in 0..batch_size {
+    if bearings.find_wrong_fix(edit rng) is some(description) { return description }
   }
 
   none

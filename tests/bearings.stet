@@ -1,11 +1,12 @@
-// Checks the theodolite's refusals against the geometry, as it's worked out in 64-bit floats.
+// Checks the theodolite's refusals and fixes against the geometry, as it's worked out in 64-bit
+// floats.
 
 import forty { Float40 }
 import random { Rng }
 import ../demo/measure { radians, widened }
 import ../demo/survey
-import ../demo/theodolite { Point, Sighting }
-import ../demo/trig { Angle, full_turn }
+import ../demo/theodolite { Elevation, Point, Sighting }
+import ../demo/trig { Angle, full_turn, quarter_turn }
 
 // Tries two sightings, and describes them if the theodolite shouldn't have answered as it did.
 pub fn find_misjudgment(edit rng: Rng) -> Text? {
@@ -18,6 +19,34 @@ pub fn find_misjudgment(edit rng: Rng) -> Text? {
   may_refuse = lean < 1e-8 or baseline(first, second) < 1e-68
   if (is_fixed and lean > 1e-12) or (not is_fixed and may_refuse) { return none }
   "{described(first)} and {described(second)} lean by {lean}, but is_fixed is {is_fixed}"
+}
+
+// Tries a landmark at any height, and describes it if its position or its range is wrong.
+pub fn find_wrong_fix(edit rng: Rng) -> Text? {
+  (level, second) = hard_pair(edit rng)
+  if not has_fix(level, second) { return none }  // `find_misjudgment` checks those.
+
+  length = baseline(level, second)
+  var first = Sighting { ..level, elevation: elevation(edit rng) }
+  first.station.height = narrowed(length * (rng.float() - 0.5))
+  truth = survey.intersection(first, second)
+  range = survey.distance(truth, survey.place_of(first.station))
+
+  // Rounding costs a few parts in a billion of the baseline. A thin triangle magnifies that, and so
+  // does a steep sight.
+  apex_sine = radians(first.bearing - second.bearing).sin().abs()
+  tolerance = 1e-8 * length / apex_sine / radians(first.elevation).cos()
+
+  sights = "{described(first)} at an elevation of {first.elevation} and {described(second)}"
+  fix = theodolite.triangulate(first, second) catch reason {
+    if reason is :out_of_range and range + tolerance >= F64(2).powi(128) { return none }
+    return "{sights} have a range of {range}, but were refused as {reason}"
+  }
+
+  miss = survey.distance(survey.place_of(fix.position), truth)
+  range_miss = (widened(fix.range) - range).abs()
+  if miss <= tolerance and range_miss <= tolerance { return none }
+  "{sights} have a range of {range}, but miss that by {range_miss} and the position by {miss}"
 }
 
 fn has_fix(first: Sighting, second: Sighting) -> Bool {
@@ -68,6 +97,13 @@ fn hard_pair(edit rng: Rng) -> (Sighting, Sighting) {
 fn bearing(edit rng: Rng, heading: Angle) -> Angle {
   if rng.below(3) == 0 { return rng.below(full_turn) }
   trig.wrapped(heading + rng.below(2) * (full_turn / 2) + rng.below(2) * rng.between(-2, 2))
+}
+
+// Some are within a few counts of straight up or down.
+fn elevation(edit rng: Rng) -> Elevation {
+  steepest = quarter_turn - 1
+  if rng.below(4) > 0 { return rng.between(-steepest, steepest) }
+  (steepest - rng.below(5)) * (2 * rng.below(2) - 1)
 }
 
 fn station(east: F64, north: F64) -> Point {

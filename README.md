@@ -82,7 +82,7 @@ The proofs stop in two places:
 ## What's only tested
 - **Printing,** apart from that it doesn't panic, and the values of the constants.
 - **That no hardware float is used,** by a search of the source.
-- **All of the theodolite.** As it runs, it checks that two bearings meet, with a margin for its own rounding, and that the fix is finite. Its refusals are compared with 64-bit geometry on two million pairs of bearings, most of which only just meet or only just don't. Their baselines run in every direction, and are from a subnormal to 2^100 m long. The errors above are measured again by each full run of the tests.
+- **All of the theodolite.** As it runs, it checks that two bearings meet, with a margin for its own rounding, and that the fix is finite. Its refusals are compared with 64-bit geometry on two million pairs of bearings, most of which only just meet or only just don't. Their baselines run in every direction, and are from a subnormal to 2^100 m long. Two million more such pairs, at any elevation, have the position and range of each fix compared. The errors above are measured again by each full run of the tests.
 - **That tuning changed none of the theodolite's answers.** Its untuned code is kept in tests/, and compared bit for bit on every angle and 400,000 sets of sightings.
 
 The proofs are about the source, so the built code is tested too:

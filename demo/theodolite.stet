@@ -24,6 +24,9 @@ pub type NoFix = parallel_bearings | diverging_bearings | out_of_range
 // longer of the baseline's two parts. This is twice that.
 const cross_error: Float40 = forty.one.div(forty.from_int(1 << 27))
 
+// This is 2^128 m. A shorter range is too little to take east or north past the largest number.
+const range_limit: Float40 = forty.from_bits((255 + 128) << 30)
+
 pub fn point_from_millimeters(east: Int, north: Int, height: Int) -> Point {
   Point { east: meters(east), north: meters(north), height: meters(height) }
 }
@@ -99,12 +102,13 @@ pub simd fn triangulate(first: Sighting, second: Sighting) -> Fix {
       north: distance.mul_add(first_cosine, first.station.north),
       height: first.station.height.add(rise),
     },
-    range: distance.mul_add(distance, rise.mul(rise)).sqrt(),
+    range: distance.div(cosine),
   }
 
-  // A finite range is under 2^128, which is too little to take east or north past the largest
-  // number.
-  if not (fix.range.is_finite() and fix.position.height.is_finite()) { fail NoFix.out_of_range }
+  if not (fix.range.is_less(range_limit) and fix.position.height.is_finite()) {
+    fail NoFix.out_of_range
+  }
+
   fix
 }
 

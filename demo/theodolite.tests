@@ -97,6 +97,16 @@ test "a landmark that's too far away for the format gives no fix" {
   expect triangulate(sighting(0, 0, 30 * degree), far) fails :out_of_range
 }
 
+test "the longest range is just under 2^128 m" {
+  var west = sighting(0, 0, 90 * degree), east = sighting(0, 0, 0)
+  west.station.north = forty.from_bits((255 + 120) << 30)
+  east.station.east = forty.from_bits(((255 + 128) << 30) - 1)
+  expect "{triangulate(west, east).range}" == "0x1.fffffffcp+127"
+
+  east.station.east = forty.from_bits((255 + 128) << 30)
+  expect triangulate(west, east) fails :out_of_range
+}
+
 // From the ends of a baseline that runs east, two bearings meet if they're on the same side of it,
 // and lean toward each other.
 test "there's a fix exactly when the bearings meet" (a: Angle, b: Angle) {

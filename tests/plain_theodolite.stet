@@ -103,11 +103,12 @@ fn triangulate(first: Sighting, second: Sighting) -> Fix {
       north: distance.mul_add(first_cosine, first.station.north),
       height: first.station.height.add(rise),
     },
-    range: distance.mul_add(distance, rise.mul(rise)).sqrt(),
+    range: distance.div(cosine),
   }
 
   Point { east, north, height } = fix.position
   if not [east, north, height, fix.range].all(x => x.is_finite()) { fail NoFix.out_of_range }
+  if not fix.range.mul(fix.range).is_finite() { fail NoFix.out_of_range }  // It's 2^128 or more.
   fix
 }
 

@@ -76,7 +76,7 @@ These hold for every input, through the quick paths and the general code alike. 
 - **Nothing in the package panics.** It says `must not panic`, and a program that uses it can too. The arithmetic, comparisons, conversions and polynomials always finish, and the compiler checks that they don't allocate.
 
 The proofs stop in two places:
-- Stet proves generic code one size at a time. So what's said of polynomials is proved for degrees 0 to 8 and 16, with `at` and with one size of `at_each` for each, and for the sizes that the demo and the scripts use. The proof doesn't depend on the size, but at any other it's only made by your own program's `stet prove`.
+- Stet proves generic code one size at a time. So what's said of polynomials is proved for degrees 0 to 8 and 16, with `at` and with one size of `at_each` for each, and for the sizes that the demo and the scripts use. At any other size, neither `stet prove` nor `stet prove deps` checks a polynomial's answers unless your program makes a claim about them. test/careful_caller.sh has one to copy. `must not panic` by itself only proves that they don't panic.
 - The square root's proof starts from a bound on the error of each cubic in its table. That bound is worked out and checked each time the package is built, and the build fails if it's too large.
 
 ## What's only tested

@@ -2,6 +2,7 @@
 # A program that says `must not panic` can add the package with no warning of panics, and use all of
 # its arithmetic, and polynomials of sizes that nothing here has.
 # That's proved afresh in the caller, where a guard can fail even though proved.stet passes.
+# It can also prove Horner's rule at a size of its own, which takes a claim like the one below.
 set -e
 
 package=$(pwd)
@@ -15,7 +16,17 @@ rm -f src/*.tests
 cat > src/main.stet <<'END'
 must not panic
 
-import survey/forty
+import survey/forty { Float40, Polynomial }
+
+spec fn horner(leading: Float40, rest: [Float40; 9], x: Float40) -> Float40 {
+  first = leading.mul_add(x, rest[0]).mul_add(x, rest[1]).mul_add(x, rest[2])
+  second = first.mul_add(x, rest[3]).mul_add(x, rest[4]).mul_add(x, rest[5])
+  second.mul_add(x, rest[6]).mul_add(x, rest[7]).mul_add(x, rest[8])
+}
+
+pub proof fn goes_by_horners_rule(leading: Float40, rest: [Float40; 9], x: Float40) {
+  claim Polynomial.new(leading, rest).at(x).bits() == horner(leading, rest, x).bits()
+}
 
 fn main() {
   a = forty.from_int(Env.args().size)
@@ -23,8 +34,9 @@ fn main() {
   x = a.add(b).mul(a).div(b).mul_add(a, b).sub(a).abs().sqrt().neg()
   Console.print("{x} {x.bits()} {x.to_int() else 0} {x.round_to_int() else 0} {x.compare(a)}")
 
-  [first, _, _, _, last] = forty.Polynomial.new(a, [b; 11]).at_each([x; 5])
-  Console.print("{first} {last} {forty.Polynomial.new(b, [a; 24]).at(x)}")
+  [first, _, _, _, last] = Polynomial.new(a, [b; 11]).at_each([x; 5])
+  Console.print("{first} {last} {Polynomial.new(b, [a; 24]).at(x)}")
+  Console.print("{Polynomial.new(b, [a; 9]).at(x)}")
 }
 END
 stet prove

@@ -92,6 +92,13 @@ pub proof fn an_overflow_gives_an_infinity(a: Float40, b: Float40, c: Float40) {
 
 pub proof fn every_encoding_is_kept(bits: Bits) { claim forty.from_bits(bits).bits() == bits }
 
+pub proof fn constants_are_what_their_names_say() {
+  claim value(forty.zero) == 0, not is_negative(forty.zero), value(forty.one) == whole()
+  claim value(forty.smallest) == 1, value(forty.smallest_normal) == 1 << 30
+  claim is_infinite(forty.infinity), not is_negative(forty.infinity), is_nan(forty.nan)
+  claim value(forty.largest) == ((1 << 256) - (1 << 225)) * whole()
+}
+
 pub proof fn numbers_are_what_their_bits_say(x: Float40) {
   claim x.is_nan() == is_nan(x), x.is_finite() == is_finite(x), x.is_infinite() == is_infinite(x)
   claim x.is_zero() == (value(x) == 0), x.is_subnormal() == (0 < value(x).abs() < 1 << 30)
@@ -203,7 +210,13 @@ pub proof fn just_numbers_that_fit_become_integers(x: Float40) {
   prove forty.unit(0) == whole() * grains() by { unfold forty.unit(0) }
 }
 
-pub data Answers { numbers: [Float40; 9], order: Comparison, tests: [Bool; 3], integers: [Int?; 2] }
+pub data Answers {
+  numbers: [Float40; 10],
+  order: Comparison,
+  tests: [Bool; 3],
+  kinds: [Bool; 6],
+  integers: [Int?; 2],
+}
 
 // This does every operation, so that its claims cover them all.
 pub fn operations_are_safe(a: Float40, b: Float40, c: Float40, n: Int) -> Answers {
@@ -222,9 +235,18 @@ pub fn operations_are_safe(a: Float40, b: Float40, c: Float40, n: Int) -> Answer
       a.neg(),
       a.abs(),
       forty.from_int(n),
+      forty.from_bits(a.bits()),
     ],
     order: a.compare(b),
     tests: [a.is_equal(b), a.is_less(b), a.is_at_most(b)],
+    kinds: [
+      a.is_zero(),
+      a.is_subnormal(),
+      a.is_finite(),
+      a.is_infinite(),
+      a.is_nan(),
+      a.is_sign_negative(),
+    ],
     integers: [a.to_int(), a.round_to_int()],
   }
 }

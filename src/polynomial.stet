@@ -33,6 +33,8 @@ data Step {
 
 // The leading coefficient is that of the highest power, and the others follow it in order.
 pub fn Polynomial.new(leading: Float40, coefficients: [Float40; n]) -> Polynomial<n> {
+  claim result.leading == leading, result.coefficients == coefficients
+
   Polynomial { leading, coefficients, plan: plan_for(leading, coefficients) }
 }
 

@@ -74,6 +74,7 @@ These hold for every input, through the quick paths and the general code alike. 
 - **Polynomials** give exactly what a `mul_add` for each coefficient does.
 - `bits()` gives back exactly what `from_bits` was given. `is_zero`, `is_nan` and the like go by those bits, and `neg` and `abs` change only the sign. The constants have the values that their names say.
 - **Nothing in the package panics.** It says `must not panic`, and a program that uses it can too. Everything but printing always finishes, and the compiler checks that it doesn't allocate.
+- Given two sightings or more, the theodolite doesn't panic or allocate either.
 
 The proofs stop in two places:
 - Stet proves generic code one size at a time. So what's said of polynomials is proved for degrees 0 to 8 and 16, with `at` and with one size of `at_each` for each, and for the sizes that the demo and the scripts use. At any other size, neither `stet prove` nor `stet prove deps` checks a polynomial's answers unless your program makes a claim about them. test/careful_caller.sh has one to copy. `must not panic` by itself only proves that they don't panic.
@@ -82,7 +83,7 @@ The proofs stop in two places:
 ## What's only tested
 - **Printing,** apart from that it doesn't panic.
 - **That no hardware float is used,** by a search of the source.
-- **All of the theodolite.** As it runs, it checks that two bearings meet, with a margin for its own rounding, and that the fix is finite. Its refusals are compared with 64-bit geometry on two million pairs of bearings, most of which only just meet or only just don't. Their baselines run in every direction, and are from a subnormal to 2^100 m long. Two million more such pairs, at any elevation, have the position and range of each fix compared. The errors above are measured again by each full run of the tests.
+- **The theodolite's answers.** As it runs, it checks that two bearings meet, with a margin for its own rounding, and that the fix is finite. Its refusals are compared with 64-bit geometry on two million pairs of bearings, most of which only just meet or only just don't. Their baselines run in every direction, and are from a subnormal to 2^100 m long. Two million more such pairs, at any elevation, have the position and range of each fix compared. The errors above are measured again by each full run of the tests.
 - **That tuning changed none of the theodolite's answers.** Its untuned code is kept in tests/, and compared bit for bit on every angle and 400,000 sets of sightings.
 
 The proofs are about the source, so the built code is tested too:

@@ -1,6 +1,9 @@
 // What runs inside the instrument. It turns angles and baselines into positions, on flat ground,
 // with nothing but integers and 40-bit arithmetic.
 
+// This covers trig.stet too.
+must not panic
+
 import forty { Float40 }
 import ./trig { Angle, quarter_turn }
 
@@ -37,6 +40,7 @@ fn meters(millimeters: Int) -> Float40 { forty.from_int(millimeters).div(forty.f
 // a good fix even on the line through two of them.
 pub fn locate(sightings: [Sighting]) -> Fix {
   require sightings.size >= 2
+  claim never allocates
 
   (first, second) = best_pair(sightings)
   triangulate(first, second)

@@ -81,7 +81,7 @@ The proofs stop in two places:
 - The square root's proof starts from a bound on the error of each cubic in its table. That bound is worked out and checked each time the package is built, and the build fails if it's too large.
 
 ## What's only tested
-- **Printing,** apart from that it doesn't panic.
+- **Printing,** apart from that it doesn't panic. Numbers of every exponent are read back from their text.
 - **That no hardware float is used,** by a search of the source.
 - **The theodolite's answers.** As it runs, it checks that two bearings meet, with a margin for its own rounding, and that the fix is finite. Its refusals are compared with 64-bit geometry on two million pairs of bearings, most of which only just meet or only just don't. Their baselines run in every direction, and are from a subnormal to 2^100 m long. Two million more such pairs, at any elevation, have the position and range of each fix compared. The errors above are measured again by each full run of the tests.
 - **That tuning changed none of the theodolite's answers.** Its untuned code is kept in tests/, and compared bit for bit on every angle and 400,000 sets of sightings.

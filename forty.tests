@@ -12,6 +12,28 @@ test printed {
   0xff_ffff_ffff => "nan"
 }
 
+test "at every exponent, a number's text gives its bits back" {
+  field = each(0..511)
+  for width in 0..=30 {
+    // The fraction has zeros in front, or behind.
+    for fraction in [0x2d4b_9f37 >> width, 0x2d4b_9f37 >> width << width] {
+      bits = u64((field << 30) + fraction)
+      expect read_back(printed(bits)) == bits
+      expect printed(bits + (1 << 39)) == "-{printed(bits)}"
+    }
+  }
+}
+
+// The encoding that a text such as 0x1.8p+1 stands for.
+fn read_back(text: Str) -> u64? {
+  (significand, power) = (try text.strip_prefix("0x")).cut('p')
+  (whole, fraction) = significand.cut('.')
+  digits = try "{whole}{(fraction else "").pad_end(8, '0')}".parse_digits(16)
+  if digits % 4 != 0 { return none }
+  if digits == 0 { return 0 }
+  u64.of((((try (try power).to_int()) + 254) << 30) + Int(digits / 4))
+}
+
 test "the constants are what their comments say" {
   expect "{zero} {one} {infinity} {nan}" == "0x0p+0 0x1p+0 inf nan"
   expect "{largest}" == "0x1.fffffffcp+255"

@@ -1,7 +1,9 @@
 # Notes
 
 ## Open questions
-None. SPEC.md leaves the format, the special values and the survey to the builder, and README.md gives the choices.
+SPEC.md leaves the format, the special values and the survey to the builder, and README.md gives the choices. Two of those are worth the owner's look:
+1. **Should the theodolite check a fix against the readings that it didn't use?** It uses two bearings and one elevation, and ignores the rest. So one of those that's misread by a degree moves a fix by 30 to 35 m with no warning, and a third bearing can point the opposite way. It could refuse when the spare readings disagree, which needs a tolerance from the owner.
+2. **Should it try another pair of stations when the squarest pair is refused?** It doesn't. So it refuses up to a fifth of the landmarks that are within a millimeter of a station's plumb line, though the other two stations could fix them. Trying them would mend that, but without the check above it could turn a misread bearing's refusal into a wrong position.
 
 ## What must always hold
 1. Every answer I get is the exact answer rounded once, with ties to even. That includes tiny answers, and a fused multiply-add whose terms nearly cancel.

@@ -31,7 +31,7 @@ fn main() {
 ## The format
 There's a sign bit, 9 bits of exponent with a bias of 255, and 30 bits of fraction. That gives a little over nine decimal digits, from 2^-254 to just under 2^256 (about 10^77), and subnormals down to 2^-284. With 30 bits, a fused multiply-add fits in one 64-bit word.
 
-In memory a `Float40` takes 8 bytes, since it's held already taken apart. `bits()` gives the 40 bits to store.
+In memory a `Float40` takes 8 bytes, since it's held already taken apart. `bits()` gives the 40 bits to store. `from_bits` takes a `Bits`, which is a u64 under 2^40. Passing it a wider number panics in the caller, so check one from outside with `forty.Bits.of(n)`.
 
 Zeros, infinities and NaNs behave as in IEEE 754. An overflow gives an infinity, and so does 1/0. An invalid operation, such as 0/0 or the root of -1, gives a NaN. There are no exception flags, traps or other rounding modes.
 

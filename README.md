@@ -77,7 +77,7 @@ These hold for every input, through the quick paths and the general code alike. 
 - Given two sightings or more, the theodolite doesn't panic or allocate either.
 
 The proofs stop in two places:
-- Stet proves generic code one size at a time. So what's said of polynomials is proved for degrees 0 to 8 and 16, with `at` and with one size of `at_each` for each, and for the sizes that the demo and the scripts use. At any other size, neither `stet prove` nor `stet prove deps` checks a polynomial's answers unless your program makes a claim about them. test/careful_caller.sh has one to copy. `must not panic` by itself only proves that they don't panic.
+- Stet proves generic code one size at a time. So what's said of polynomials is proved for degrees 0 to 8 and 16, with `at` and with one size of `at_each` for each, and for the sizes that the demo and tests/series.stet use. At any other size, neither `stet prove` nor `stet prove deps` checks a polynomial's answers unless your program makes a claim about them. test/careful_caller.sh has one to copy. `must not panic` by itself only proves that they don't panic.
 - The square root's proof starts from a bound on the error of each cubic in its table. That bound is worked out and checked each time the package is built, and the build fails if it's too large.
 
 ## What's only tested

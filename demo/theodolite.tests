@@ -1,6 +1,7 @@
 import ./measure { widened }
 
 const degree = 36_000
+const arcsecond = 10
 
 fn sighting(east: Int, north: Int, bearing: Angle, elevation: Elevation = 0) -> Sighting {
   Sighting { station: point_from_millimeters(east * 1000, north * 1000, 2000), bearing, elevation }
@@ -125,4 +126,80 @@ test "a third station fixes a landmark that's in line with the other two" {
   expect locate(in_line) fails :parallel_bearings
   fix = locate([in_line[1], sighting(400, 300, 180 * degree), in_line[0]])
   expect described(fix) == "400.00000 0.00000 2.00000 300.00000"
+}
+
+// A sighting from a station at height 0.
+fn from_ground(east: Int, north: Int, bearing: Angle, elevation: Elevation = 0) -> Sighting {
+  Sighting { station: point_from_millimeters(east * 1000, north * 1000, 0), bearing, elevation }
+}
+
+// Level sights from three stations, which see (500, 500) at 45, 315 and 180 degrees.
+fn three_sightings(a: Angle, b: Angle, c: Angle) -> [Sighting; 3] {
+  [from_ground(0, 0, a), from_ground(1000, 0, b), from_ground(500, 1500, c)]
+}
+
+// Whether a fix is within a millimeter of this place.
+fn is_at(fix: Fix, east: F64, north: F64, height: F64) -> Bool {
+  across = (widened(fix.position.east) - east).hypot(widened(fix.position.north) - north)
+  across.hypot(widened(fix.position.height) - height) <= 0.001
+}
+
+test "three bearings that agree give a fix" {
+  expect is_at(locate(three_sightings(45 * degree, 315 * degree, 180 * degree)), 500.0, 500.0, 0.0)
+}
+
+test "a bearing that's misread by a degree is refused" {
+  expect locate(three_sightings(46 * degree, 315 * degree, 180 * degree)) fails :readings_disagree
+}
+
+test "a spare bearing that points away from the landmark is refused" {
+  expect locate(three_sightings(45 * degree, 315 * degree, 0)) fails :readings_disagree
+}
+
+test "at a kilometer, a sight line may miss by 116 mm but not by 126" {
+  near = three_sightings(45 * degree, 315 * degree, 180 * degree + 24 * arcsecond)
+  wide = three_sightings(45 * degree, 315 * degree, 180 * degree + 26 * arcsecond)
+  expect is_at(locate(near), 500.0, 500.0, 0.0)
+  expect locate(wide) fails :readings_disagree
+}
+
+test "two sightings have to agree on the height" {
+  pair = [from_ground(0, 0, 45 * degree), from_ground(1000, 0, 315 * degree, degree)]
+  expect locate(pair) fails :readings_disagree
+}
+
+test "a misreading passes if all the lines still meet" {
+  in_line = [from_ground(0, 0, 90 * degree), from_ground(1000, 0, 270 * degree)]
+  fix = locate([in_line[0], in_line[1], from_ground(400, 300, 181 * degree)])
+  expect is_at(fix, 394.763, 0.0, 0.0)
+}
+
+test "a spare sighting's elevation has to agree too" {
+  in_line = [from_ground(0, 0, 90 * degree), from_ground(1000, 0, 270 * degree, 45 * degree)]
+  across = from_ground(400, 300, 180 * degree)
+  expect locate([in_line[0], in_line[1], across]) fails :readings_disagree
+}
+
+test "any station that isn't at a finite position is out of range, whatever the bearings" {
+  (a, b, c) = each((45, 315, 180), (46, 315, 180), (225, 135, 45), (0, 0, 0))
+  var sightings = three_sightings(a * degree, b * degree, c * degree)
+  bad = each(forty.nan, forty.infinity, forty.infinity.neg())
+  edit station = sightings[each(0..3)].station
+  match each(0..3) {
+    0 => station.east = bad
+    1 => station.north = bad
+    else => station.height = bad
+  }
+
+  expect locate(sightings) fails :out_of_range
+}
+
+test "a fix has to be under 2^128 m from a spare station, whatever that reads" {
+  var sightings = three_sightings(45 * degree, 315 * degree, 180 * degree)
+  sightings[2].station.north = forty.from_bits(((255 + 128) << 30) - 4096)  // 2 millionths under
+  expect is_at(locate(sightings), 500.0, 500.0, 0.0)
+
+  sightings[2].station.north = each(forty.from_bits(((255 + 128) << 30) + 2048), forty.largest)
+  sightings[2].bearing = each(180 * degree, 0)
+  expect locate(sightings) fails :out_of_range
 }

@@ -9,7 +9,7 @@ import ./trig
 
 // A true position, in meters.
 pub data Place { east: F64, north: F64, height: F64 }
-Place is vector
+pub Place is vector
 
 // East, north and height, in millimeters. The baselines are about 3 km long.
 const stations: List<(Int, Int, Int)> = [

@@ -41,6 +41,10 @@ fn meters(millimeters: Int) -> Float40 { forty.from_int(millimeters).div(forty.f
 pub fn locate(sightings: [Sighting]) -> Fix {
   require sightings.size >= 2
   claim never allocates
+  claim every sighting in sightings {
+    Point { east, north, height } = sighting.station
+    (east.is_finite() and north.is_finite() and height.is_finite()) or fails NoFix.out_of_range
+  }
 
   (first, second) = best_pair(sightings)
   triangulate(first, second)

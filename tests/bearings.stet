@@ -100,7 +100,7 @@ fn bearing(edit rng: Rng, heading: Angle) -> Angle {
 }
 
 // Some are within a few counts of straight up or down.
-fn elevation(edit rng: Rng) -> Elevation {
+pub fn elevation(edit rng: Rng) -> Elevation {
   steepest = quarter_turn - 1
   if rng.below(4) > 0 { return rng.between(-steepest, steepest) }
   (steepest - rng.below(5)) * (2 * rng.below(2) - 1)
@@ -110,7 +110,7 @@ fn station(east: F64, north: F64) -> Point {
   Point { east: narrowed(east), north: narrowed(north), height: forty.zero }
 }
 
-fn narrowed(x: F64) -> Float40 {
+pub fn narrowed(x: F64) -> Float40 {
   size = if x.abs() < widened(forty.smallest_normal) {
     forty.from_bits(u64((x.abs() / widened(forty.smallest)).to_int() else panic("it's under 2^30")))
   } else {

@@ -7,6 +7,7 @@ import ../demo/theodolite { Fix, Point, Sighting }
 import ../demo/trig { Angle, full_turn, quarter_turn }
 import ./plain_theodolite as plain
 import ./samples
+import ./sight_lines
 
 pub fn angle_agrees(angle: Angle) -> Bool {
   (plain_sine, plain_cosine) = plain.sin_cos(angle)
@@ -23,10 +24,13 @@ pub fn fixes_agree(edit rng: Rng) -> Bool {
   fix_agrees(real) and fix_agrees(made_up)
 }
 
+// Made-up sightings seldom agree, so their fix is compared even where `locate` goes on to refuse
+// it.
 fn fix_agrees(sightings: [Sighting]) -> Bool {
-  tuned = described(theodolite.locate(sightings)) catch reason { "{reason}" }
-  untuned = described(plain.locate(sightings)) catch reason { "{reason}" }
-  tuned == untuned
+  (first, second) = theodolite.best_pair(sightings)
+  tuned = described(theodolite.triangulate(first, second)) catch reason { "{reason}" }
+  untuned = described(plain.best_fix(sightings)) catch reason { "{reason}" }
+  tuned == untuned and sight_lines.find_wrong_answer(sightings) is none
 }
 
 fn described(fix: Fix) -> Text {

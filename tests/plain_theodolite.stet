@@ -42,7 +42,8 @@ fn polynomial(terms: [Float40], x: Float40) -> Float40 {
   total
 }
 
-pub fn locate(sightings: [Sighting]) -> Fix {
+// The fix before it's held to its sightings, which sight_lines.stet does in 64 bits.
+pub fn best_fix(sightings: [Sighting]) -> Fix {
   require sightings.size >= 2
 
   (first, second) = best_pair(sightings)

@@ -1,0 +1,15 @@
+import random
+
+test "at any scale, a fix is given just when every sight line passes near enough" (seed: Int) {
+  var rng = random.new(seed)
+  for _ in 0..50 { expect find_wrong_answer(hard_survey(edit rng)) is none }
+}
+
+test "the hard surveys get every kind of answer" {
+  var rng = random.new(1)
+  answers = List.filled_by(2000, _ => answer_to(hard_survey(edit rng)))
+  expect answers.count(answer => answer is :fixed(_)) > 500
+  for reason in NoFix.all {
+    expect answers.count(answer => answer == :refused(reason)) > 10
+  }
+}

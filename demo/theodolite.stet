@@ -20,7 +20,7 @@ pub data Sighting { station: Point, bearing: Angle, elevation: Elevation }
 pub data Fix { position: Point, range: Float40 }
 
 // Bearings count as diverging if one passes so near the other station that the arithmetic can't
-// tell on which side.
+// tell on which side. Readings disagree if a sight line misses the fix by more than the allowance.
 pub type NoFix = parallel_bearings | diverging_bearings | out_of_range | readings_disagree
 
 // Rounding a baseline, its sines and its products moves a cross product by under 2^-28 of the
@@ -30,6 +30,11 @@ const cross_error: Float40 = forty.one.div(forty.from_int(1 << 27))
 // This is 2^128 m. A shorter range is too little to take east or north past the largest number.
 const range_limit: Float40 = forty.from_bits((255 + 128) << 30)
 
+// A sight line may miss a fix by 20 mm, plus a ten-thousandth of the distance to the farthest
+// station.
+const least_allowance: Float40 = meters(20)
+const allowance_per_meter: Float40 = forty.one.div(forty.from_int(10_000))
+
 pub fn point_from_millimeters(east: Int, north: Int, height: Int) -> Point {
   Point { east: meters(east), north: meters(north), height: meters(height) }
 }
@@ -37,7 +42,7 @@ pub fn point_from_millimeters(east: Int, north: Int, height: Int) -> Point {
 fn meters(millimeters: Int) -> Float40 { forty.from_int(millimeters).div(forty.from_int(1000)) }
 
 // Fixes a landmark from the two sightings that cross most squarely. With three stations, that gives
-// a good fix even on the line through two of them.
+// a good fix even on the line through two of them. Every sighting then has to agree with it.
 pub fn locate(sightings: [Sighting]) -> Fix {
   require sightings.size >= 2
   claim never allocates
@@ -46,8 +51,61 @@ pub fn locate(sightings: [Sighting]) -> Fix {
     (east.is_finite() and north.is_finite() and height.is_finite()) or fails NoFix.out_of_range
   }
 
+  if not sightings.all(sighting => sighting.station.is_finite()) { fail NoFix.out_of_range }
+
   (first, second) = best_pair(sightings)
-  triangulate(first, second)
+  fix = triangulate(first, second)
+  check_sight_lines(sightings, fix.position)
+  fix
+}
+
+inline fn Point.is_finite(self) -> Bool {
+  @east.is_finite() and @north.is_finite() and @height.is_finite()
+}
+
+// Refuses a position that's too far from a station, or else from a sight line. It goes by squares,
+// which only underflow for lengths that are far below the least allowance.
+simd fn check_sight_lines(sightings: [Sighting], position: Point) {
+  var farthest_squared = forty.zero, worst_miss_squared = forty.zero
+  for sighting in sightings {
+    offset = position.relative_to(sighting.station)
+    distance_squared = sum_of_squares(offset.east, offset.north, offset.height)
+    farthest_squared = larger(farthest_squared, distance_squared)
+    worst_miss_squared = larger(worst_miss_squared, miss_squared(sighting, offset))
+  }
+
+  // This comes first, since an offset that overflowed leaves a miss that means nothing.
+  farthest = farthest_squared.sqrt()
+  if not farthest.is_less(range_limit) { fail NoFix.out_of_range }
+
+  allowance = farthest.mul_add(allowance_per_meter, least_allowance)
+  if not worst_miss_squared.is_at_most(allowance.mul(allowance)) { fail NoFix.readings_disagree }
+}
+
+// The square of how far a sight line passes from a point at this offset from its station. The
+// offset is turned to face along the line. Subtracting squares would round away the whole miss.
+inline fn miss_squared(sighting: Sighting, offset: Point) -> Float40 {
+  [(bearing_sine, bearing_cosine), (sine, cosine)] =
+    trig.sin_cos_each([sighting.bearing, sighting.elevation])
+  ahead = offset.east.mul_add(bearing_sine, offset.north.mul(bearing_cosine))
+  beside = cross(offset.east, offset.north, bearing_sine, bearing_cosine)
+  above = offset.height.mul_add(cosine, ahead.mul(sine).neg())
+  along = offset.height.mul_add(sine, ahead.mul(cosine))
+
+  // The line only runs forward, so it's the station that's nearest to a point behind it.
+  sum_of_squares(beside, above, if along.is_sign_negative() { along } else { forty.zero })
+}
+
+inline fn Point.relative_to(self, origin: Point) -> Point {
+  Point {
+    east: @east.sub(origin.east),
+    north: @north.sub(origin.north),
+    height: @height.sub(origin.height),
+  }
+}
+
+inline fn sum_of_squares(a: Float40, b: Float40, c: Float40) -> Float40 {
+  a.mul_add(a, b.mul_add(b, c.mul(c)))
 }
 
 // The two sightings that `locate` uses.

@@ -122,9 +122,14 @@ test "there's a fix exactly when the bearings meet" (a: Angle, b: Angle) {
 }
 
 test "a third station fixes a landmark that's in line with the other two" {
-  in_line = [sighting(0, 0, 90 * degree), sighting(1000, 0, 270 * degree, 45 * degree)]
+  in_line = [sighting(0, 0, 90 * degree), sighting(1000, 0, 270 * degree)]
   expect locate(in_line) fails :parallel_bearings
   fix = locate([in_line[1], sighting(400, 300, 180 * degree), in_line[0]])
+  expect described(fix) == "400.00000 0.00000 2.00000 600.00000"
+}
+
+test "the flatter sight gives the height and the range" {
+  fix = locate([sighting(1000, 0, 270 * degree, arcsecond), sighting(400, 300, 180 * degree)])
   expect described(fix) == "400.00000 0.00000 2.00000 300.00000"
 }
 

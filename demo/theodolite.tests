@@ -208,3 +208,21 @@ test "a fix has to be under 2^128 m from a spare station, whatever that reads" {
   sightings[2].bearing = each(180 * degree, 0)
   expect locate(sightings) fails :out_of_range
 }
+
+test "a landmark that's almost straight above one station is fixed from the other two" {
+  below = from_ground(0, 0, 180 * degree, 90 * degree - 1)
+  east = from_ground(1000, 0, 270 * degree, 45 * degree)
+  north_east = from_ground(600, 800, 216 * degree + 52 * 60 * arcsecond + 116, 45 * degree)
+  expect locate([below, east]) fails :diverging_bearings
+  expect is_at(locate([below, east, north_east]), 0.0, 0.0, 1000.0)
+}
+
+test "if the squarest pair diverges and another meets behind a station, the readings disagree" {
+  expect locate(three_sightings(225 * degree, 315 * degree, 180 * degree)) fails :readings_disagree
+}
+
+test "if no pair meets, the reason is the squarest pair's" {
+  [a, b, c] = three_sightings(225 * degree, 135 * degree, 45 * degree)
+  expect locate([a, c]) fails :parallel_bearings
+  expect locate(each([a, b, c], [a, c, b], [b, a, c])) fails :diverging_bearings
+}

@@ -51,6 +51,12 @@ pub fn locate(sightings: [Sighting]) -> Fix {
     (east.is_finite() and north.is_finite() and height.is_finite()) or fails NoFix.out_of_range
   }
 
+  claim if fails NoFix.parallel_bearings or fails NoFix.diverging_bearings {
+    every a in 0..sightings.size {
+      every b in a + 1..sightings.size { not gives_fix(sightings[a], sightings[b]) }
+    }
+  }
+
   if not sightings.all(sighting => sighting.station.is_finite()) { fail NoFix.out_of_range }
 
   (first, second) = best_pair(sightings)
@@ -120,12 +126,18 @@ pub inline fn best_pair(sightings: [Sighting]) -> (Sighting, Sighting) {
     }
   }
 
-  // A steep sight would magnify any error in the distance, so the flatter one gives the height.
-  if sightings[second].elevation.abs() < sightings[first].elevation.abs() {
-    (first, second) = (second, first)
-  }
+  flatter_first(sightings[first], sightings[second])
+}
 
-  (sightings[first], sightings[second])
+fn gives_fix(a: Sighting, b: Sighting) -> Bool {
+  (first, second) = flatter_first(a, b)
+  _ = triangulate(first, second) catch _ { return false }
+  true
+}
+
+// A steep sight would magnify any error in the distance, so the flatter one gives the height.
+inline fn flatter_first(a: Sighting, b: Sighting) -> (Sighting, Sighting) {
+  if b.elevation.abs() < a.elevation.abs() { (b, a) } else { (a, b) }
 }
 
 // How far two bearings are from crossing at a right angle.

@@ -46,22 +46,21 @@ fn polynomial(terms: [Float40], x: Float40) -> Float40 {
 pub fn best_fix(sightings: [Sighting]) -> Fix {
   require sightings.size >= 2
 
-  (first, second) = best_pair(sightings)
-  triangulate(first, second)
-}
-
-fn best_pair(sightings: [Sighting]) -> (Sighting, Sighting) {
-  require sightings.size >= 2
-
-  var first = sightings[0], second = sightings[1]
+  var pairs = List<(Sighting, Sighting)>()
   for at, a in sightings {
     for b in sightings[at + 1..] {
-      if skew(a, b) < skew(first, second) { (first, second) = (a, b) }
+      // A steep sight would magnify any error in the distance, so the flatter one gives the height.
+      pairs.push(if b.elevation.abs() < a.elevation.abs() { (b, a) } else { (a, b) })
     }
   }
 
-  // A steep sight would magnify any error in the distance, so the flatter one gives the height.
-  if second.elevation.abs() < first.elevation.abs() { (second, first) } else { (first, second) }
+  pairs.sort_by(((a, b)) => skew(a, b))  // Ties stay in their order.
+  for (first, second) in pairs {
+    fix = triangulate(first, second) catch _ { continue }
+    return fix
+  }
+
+  triangulate(pairs[0].0, pairs[0].1)  // This fails with the squarest pair's reason.
 }
 
 // How far two bearings are from crossing at a right angle.

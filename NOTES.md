@@ -1,8 +1,7 @@
 # Notes
 
 ## Open questions
-SPEC.md leaves the format, the special values and the survey to the builder, and README.md gives the choices. One of those is worth the owner's look:
-1. **Should it try another pair of stations when the squarest pair is refused?** It doesn't. So it refuses up to a fifth of the landmarks that are within a millimeter of a station's plumb line, though the other two stations could fix them.
+None. SPEC.md leaves the format, the special values and the survey to the builder, and README.md gives the choices.
 
 ## What must always hold
 1. Every answer I get is the exact answer rounded once, with ties to even. That includes tiny answers, and a fused multiply-add whose terms nearly cancel.
@@ -13,6 +12,7 @@ SPEC.md leaves the format, the special values and the survey to the builder, and
 6. The theodolite never gives me a position from bearings that don't meet, and the errors that it reports are measured.
 7. A prepared polynomial gives me exactly what Horner's rule does, with one fused multiply-add for each coefficient.
 8. I never get a located position that one of my sight lines misses by more than the allowance, however large or small the survey is.
+9. I'm only told that my bearings are parallel or diverging when no pair of them gives a fix.
 
 ## Other rules
 - A NaN that arithmetic returns is always the constant `nan`, so payloads aren't passed on. `from_bits` keeps any NaN's bits, and `neg` and `abs` change only its sign.
@@ -21,5 +21,5 @@ SPEC.md leaves the format, the special values and the survey to the builder, and
 - The theodolite refuses a pair of bearings as `diverging_bearings` if either passes the other station by less than about 2^-27 of the baseline (20 micrometers in 3 km), since its arithmetic can't tell on which side. Stations that are under about 10^-68 m apart count as one.
 - It refuses a pair as `out_of_range` if a coordinate that it uses is infinite or a NaN, or if the landmark is 2^128 m away or more. So every fix is finite.
 - `locate` says `out_of_range` ahead of any other reason if any station's coordinate is infinite or a NaN. It says so ahead of `readings_disagree` if the fix is 2^128 m or more from any station, give or take a millionth.
-- A landmark is fixed from the two stations whose bearings cross most squarely, and its height comes from the flatter of those two sights.
+- A fix's height and range come from the flatter of its pair's two sights, or the earlier if they're equally flat. Of pairs that cross equally squarely, the earliest is used, going by its first sighting and then its second.
 - Misses are measured from the position as it's given, after rounding. So true readings can get `readings_disagree` in a small survey that's tens of thousands of kilometers from the origin, where the format's steps outgrow the allowance.

@@ -47,7 +47,9 @@ Three stations about 3 km apart sight 100,000 landmarks, reading angles to a ten
 | A sine or cosine, over all 12,960,000 angles | 6.48e-10 | 1.47e-10 |
 | The same, in units of the last place | 1.84 | 0.42 |
 
-`locate` fixes a landmark from the pair of sightings whose bearings cross most squarely. It then checks the fix against every sighting, that pair included. A sighting's line runs forward from its station, along its bearing and elevation. **It may miss the fix by 20 mm, plus a ten-thousandth of the distance from the fix to the farthest station,** which makes 120 mm at a kilometer. If any line misses by more, `locate` refuses with `readings_disagree`. A miss within a thousandth of that allowance may go either way. `triangulate` just crosses two bearings, and makes no such check.
+`locate` fixes a landmark from the pair of sightings whose bearings cross most squarely, passing over any pair that `triangulate` refuses. If they're all refused, it gives the squarest pair's reason.
+
+It then checks the fix against every sighting, that pair included. A sighting's line runs forward from its station, along its bearing and elevation. **It may miss the fix by 20 mm, plus a ten-thousandth of the distance from the fix to the farthest station,** which makes 120 mm at a kilometer. If any line misses by more, `locate` refuses with `readings_disagree`, and tries no other pair. A miss within a thousandth of that allowance may go either way. `triangulate` just crosses two bearings, and makes no such check.
 
 A fix can still be wrong in two ways:
 - A misreading passes if it leaves every line within the allowance. Where the bearings cross at a thin angle, it can move the fix by much more than that.

@@ -41,8 +41,8 @@ pub fn point_from_millimeters(east: Int, north: Int, height: Int) -> Point {
 
 fn meters(millimeters: Int) -> Float40 { forty.from_int(millimeters).div(forty.from_int(1000)) }
 
-// Fixes a landmark from the two sightings that cross most squarely. With three stations, that gives
-// a good fix even on the line through two of them. Every sighting then has to agree with it.
+// Fixes a landmark from the squarest pair of sightings that gives a fix. With three stations,
+// that's a good one even on the line through two of them. Every sighting then has to agree with it.
 pub fn locate(sightings: [Sighting]) -> Fix {
   require sightings.size >= 2
   claim never allocates
@@ -52,15 +52,12 @@ pub fn locate(sightings: [Sighting]) -> Fix {
   }
 
   claim if fails NoFix.parallel_bearings or fails NoFix.diverging_bearings {
-    every a in 0..sightings.size {
-      every b in a + 1..sightings.size { not gives_fix(sightings[a], sightings[b]) }
-    }
+    are_all_refused(sightings, sightings.size)
   }
 
   if not sightings.all(sighting => sighting.station.is_finite()) { fail NoFix.out_of_range }
 
-  (first, second) = best_pair(sightings)
-  fix = triangulate(first, second)
+  fix = best_fix(sightings)
   check_sight_lines(sightings, fix.position)
   fix
 }
@@ -114,8 +111,50 @@ inline fn sum_of_squares(a: Float40, b: Float40, c: Float40) -> Float40 {
   a.mul_add(a, b.mul_add(b, c.mul(c)))
 }
 
-// The two sightings that `locate` uses.
-pub inline fn best_pair(sightings: [Sighting]) -> (Sighting, Sighting) {
+// The fix from `best_pair`. That's nearly always the squarest, so trying it first saves the search.
+inline fn best_fix(sightings: [Sighting]) -> Fix {
+  require sightings.size >= 2
+  claim if fails { are_all_refused(sightings, sightings.size) }
+
+  squarest = squarest_pair(sightings)
+  triangulate(squarest.0, squarest.1) catch _ {
+    (first, second) = best_pair(sightings)
+    triangulate(first, second)
+  }
+}
+
+// The two sightings that `locate` uses. They're the squarest pair that gives a fix, or the squarest
+// of all if none does.
+pub fn best_pair(sightings: [Sighting]) -> (Sighting, Sighting) {
+  require sightings.size >= 2
+  claim gives_fix(result) or are_all_refused(sightings, sightings.size)
+
+  var best = squarest_pair(sightings), least_skew = Int.max_value()
+  for a in 0..sightings.size {
+    invariant if least_skew < Int.max_value() {
+      gives_fix(best)
+    } else {
+      are_all_refused(sightings, a)
+    }
+
+    for b in a + 1..sightings.size {
+      invariant if least_skew < Int.max_value() {
+        gives_fix(best)
+      } else {
+        are_all_refused(sightings, a)
+          and every k in a + 1..b { not gives_fix(flatter_first(sightings[a], sightings[k])) }
+      }
+
+      pair = flatter_first(sightings[a], sightings[b])
+      candidate = skew(sightings[a].bearing, sightings[b].bearing)
+      if candidate < least_skew and gives_fix(pair) { (best, least_skew) = (pair, candidate) }
+    }
+  }
+
+  best
+}
+
+inline fn squarest_pair(sightings: [Sighting]) -> (Sighting, Sighting) {
   require sightings.size >= 2
 
   var first = 0, second = 1, least_skew = Int.max_value()
@@ -129,10 +168,16 @@ pub inline fn best_pair(sightings: [Sighting]) -> (Sighting, Sighting) {
   flatter_first(sightings[first], sightings[second])
 }
 
-fn gives_fix(a: Sighting, b: Sighting) -> Bool {
-  (first, second) = flatter_first(a, b)
-  _ = triangulate(first, second) catch _ { return false }
+fn gives_fix(pair: (Sighting, Sighting)) -> Bool {
+  _ = triangulate(pair.0, pair.1) catch _ { return false }
   true
+}
+
+// Whether none of the first `count` sightings gives a fix with any that follows it.
+spec fn are_all_refused(sightings: [Sighting], count: Int) -> Bool {
+  every a in 0..min(count, sightings.size) {
+    every b in a + 1..sightings.size { not gives_fix(flatter_first(sightings[a], sightings[b])) }
+  }
 }
 
 // A steep sight would magnify any error in the distance, so the flatter one gives the height.

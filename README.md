@@ -58,7 +58,7 @@ A fix can still be wrong in two ways:
 ## Speed
     stet build bench/main.stet -o tmp/bench && tmp/bench
 
-On one core of a 2 GHz Xeon, the theodolite fixes a landmark in about 220 ns, and the benchmark's 200 million steps of arithmetic take about 1 s. These are nanoseconds, on numbers of both signs from a millionth to a million:
+On one core of a 2 GHz Xeon, the theodolite fixes a landmark and checks its three sightings in about 650 ns, of which the check takes two thirds. The benchmark's 200 million steps of arithmetic take about 1 s. These are nanoseconds, on numbers of both signs from a millionth to a million:
 
 | Operation | Item by item | In a chain |
 |-|-:|-:|
@@ -83,6 +83,7 @@ These hold for every input, through the quick paths and the general code alike. 
 - `bits()` gives back exactly what `from_bits` was given. `is_zero`, `is_nan` and the like go by those bits, and `neg` and `abs` change only the sign. The constants have the values that their names say.
 - **Nothing in the package panics.** It says `must not panic`, and a program that uses it can too. Everything but printing always finishes, and the compiler checks that it doesn't allocate.
 - Given two sightings or more, the theodolite doesn't panic or allocate either.
+- `locate` only says that bearings are parallel or diverging if `triangulate` refuses every pair, with its flatter sight first. It always says `out_of_range` if a station's coordinate is infinite or a NaN.
 
 The proofs stop in two places:
 - Stet proves generic code one size at a time. So what's said of polynomials is proved for degrees 0 to 8 and 16, with `at` and with one size of `at_each` for each, and for the sizes that the demo and tests/series.stet use. At any other size, neither `stet prove` nor `stet prove deps` checks a polynomial's answers unless your program makes a claim about them. test/careful_caller.sh has one to copy. `must not panic` by itself only proves that they don't panic.
@@ -92,6 +93,7 @@ The proofs stop in two places:
 - **Printing,** apart from that it doesn't panic. Numbers of every exponent are read back from their text.
 - **That no hardware float is used,** by a search of the source.
 - **The theodolite's answers.** As it runs, it checks that two bearings meet, with a margin for its own rounding, and that the fix is finite. Its refusals are compared with 64-bit geometry on two million pairs of bearings, most of which only just meet or only just don't. Their baselines run in every direction, and are from a subnormal to 2^100 m long. Two million more such pairs, at any elevation, have the position and range of each fix compared. The errors above are measured again by each full run of the tests.
+- **That no sight line misses a fix by more than the allowance.** `locate` checks that on every call, in 40 bits. Its choice of pair, its fix and its reason for refusing are compared with a plain model, which measures the misses in 64 bits, on two million sets of two to six sightings. Those surveys are from a subnormal to 2^130 m across, and many have a blunder or a miss that's near the allowance.
 - **That tuning changed none of the theodolite's answers.** Its untuned code is kept in tests/, and compared bit for bit on every angle and 400,000 sets of sightings.
 
 The proofs are about the source, so the built code is tested too:

@@ -131,12 +131,6 @@ pub fn best_pair(sightings: [Sighting]) -> (Sighting, Sighting) {
 
   var best = squarest_pair(sightings), least_skew = Int.max_value()
   for a in 0..sightings.size {
-    invariant if least_skew < Int.max_value() {
-      gives_fix(best)
-    } else {
-      are_all_refused(sightings, a)
-    }
-
     for b in a + 1..sightings.size {
       invariant if least_skew < Int.max_value() {
         gives_fix(best)

@@ -53,7 +53,7 @@ It then checks the fix against every sighting, that pair included. A sighting's 
 
 A fix can still be wrong in two ways:
 - A misreading passes if it leaves every line within the allowance. Where the bearings cross at a thin angle, it can move the fix by much more than that.
-- Some misreadings can't be seen in the readings. If two stations sight along the line between them, any bearing from a third that crosses between them agrees with both. Two level sights that meet, from stations of one height, always agree too.
+- Some misreadings can't be seen in the readings. On level ground, say, two stations may sight along the line between them. A third's bearing then meets both of theirs, even if it's a degree out.
 
 ## Speed
     stet build bench/main.stet -o tmp/bench && tmp/bench

@@ -13,10 +13,15 @@ None. SPEC.md leaves the format, the special values and the survey to the builde
 7. A prepared polynomial gives me exactly what Horner's rule does, with one fused multiply-add for each coefficient.
 8. I never get a located position that one of my sight lines misses by more than the allowance, however large or small the survey is.
 9. I'm only told that my bearings are parallel or diverging when no pair of them gives a fix.
+10. Any number but a NaN that I write in its shortest form reads back with the very same bits.
+11. What I read, or write to fixed places, is the exact value rounded once, however long the text is.
+12. A malformed text never passes for a number.
+13. Reading, and writing into my own space, need only integer instructions, and never allocate, crash or hang. A write changes just the bytes of its text, and none if that doesn't fit.
 
 ## Other rules
 - A NaN that arithmetic returns is always the constant `nan`, so payloads aren't passed on. `from_bits` keeps any NaN's bits, and `neg` and `abs` change only its sign.
 - Terms that cancel exactly give +0. A nonzero answer that's too small for the format gives a zero of its own sign.
+- A text that's read may be any bytes. Those that aren't ASCII, or aren't even UTF-8, are refused like any other malformed text.
 - The survey's ground is flat, with no curvature or refraction, and its only instrument error is the rounding of each reading.
 - The theodolite refuses a pair of bearings as `diverging_bearings` if either passes the other station by less than about 2^-27 of the baseline (20 micrometers in 3 km), since its arithmetic can't tell on which side. Stations that are under about 10^-68 m apart count as one.
 - It refuses a pair as `out_of_range` if a coordinate that it uses is infinite or a NaN, or if the landmark is 2^128 m away or more. So every fix is finite.

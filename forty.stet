@@ -24,6 +24,7 @@ part src/arithmetic
 part src/general
 part src/roots
 part src/polynomial
+part src/wide
 part src/meaning
 part src/answers
 part proofs/values

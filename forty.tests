@@ -1,3 +1,5 @@
+import big { Nat }
+
 fn printed(bits: Bits) -> Text { "{from_bits(bits)}" }
 
 test printed {
@@ -58,4 +60,27 @@ test "neg and abs change only the sign" (bits: Bits) {
   expect x.neg().is_sign_negative() != x.is_sign_negative()
   expect x.neg().neg() == x
   expect x.abs() == if x.is_sign_negative() { x.neg() } else { x }
+}
+
+fn Wide.to_nat(self) -> Nat {
+  var total = Nat.zero()
+  for limb in reverse @limbs[..@size] { total = total.shl(32).add(Nat.from_u64(limb)) }
+  total
+}
+
+test "a wide integer is scaled exactly, and tells whether a fraction was dropped" {
+  n = each(0, 1, 625, 0xffff_ffff, 0x1_0000_0000, Int.max_value())
+  for twos in [-286, -61, -30, -1, 0, 4, 31, 210] {
+    for tens in [-319, -10, -9, -4, 0, 1, 18, 300] {
+      ten = Nat.from_u64(10)
+      top = Nat.from_u64(u64(n)).shl(max(twos, 0)).mul(ten.pow(max(tens, 0)))
+      bottom = ten.pow(max(-tens, 0)).shl(max(-twos, 0))
+      exact = top.div_rem(bottom) else panic("a power isn't zero")
+
+      var wide = Wide.new(n)
+      expect wide.scale(twos, tens) == not exact.remainder.is_zero()
+      expect wide.to_nat() == exact.quotient
+      expect wide.is_zero() == exact.quotient.is_zero()
+    }
+  }
 }

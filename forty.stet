@@ -25,6 +25,7 @@ part src/general
 part src/roots
 part src/polynomial
 part src/wide
+part src/reading
 part src/meaning
 part src/answers
 part proofs/values

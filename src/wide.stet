@@ -28,6 +28,14 @@ inline fn Wide.new(n: Int) -> Wide {
 
 inline fn Wide.is_zero(self) -> Bool { @size == 0 }
 
+inline fn Wide.to_int(self) -> Int {
+  require @size <= 2
+
+  var total = 0
+  for at in reverse 0..@size { total = total * limb_base + @limbs[at] }
+  total
+}
+
 inline fn Wide.mul_add(edit self, factor: Factor, addend: Int) {
   require 0 <= addend <= factor
 
@@ -89,3 +97,6 @@ inline fn Powers.take_factor(edit self) -> Factor {
     powers_of_ten[count]
   }
 }
+
+// The power of two that's within a factor of 4 of 10^count, for a count from -96 to 96.
+inline fn bits_in_digits(count: Int) -> Int { count * 10 / 3 }

@@ -6,17 +6,17 @@ import big { Integer, Nat }
 // An encoding is sign * 2^39 + exponent * 2^30 + fraction.
 const sign_weight = 1 << 39
 const exponent_weight = 1 << 30
-const infinity = 511 * exponent_weight
-const nan = infinity + exponent_weight / 2
+pub const infinity = 511 * exponent_weight
+pub const nan = infinity + exponent_weight / 2
 
 pub fn is_nan(x: Int) -> Bool { x % sign_weight > infinity }
-fn is_infinite(x: Int) -> Bool { x % sign_weight == infinity }
-fn is_zero(x: Int) -> Bool { x % sign_weight == 0 }
-fn is_negative(x: Int) -> Bool { x >= sign_weight }
+pub fn is_infinite(x: Int) -> Bool { x % sign_weight == infinity }
+pub fn is_zero(x: Int) -> Bool { x % sign_weight == 0 }
+pub fn is_negative(x: Int) -> Bool { x >= sign_weight }
 
 // A number's absolute value, as a count of the smallest subnormal, 2^-284. Infinity comes out as
 // 2^256, which is the number that would follow the largest finite one.
-fn units(x: Int) -> Nat {
+pub fn units(x: Int) -> Nat {
   exponent = x % sign_weight / exponent_weight
   fraction = x % exponent_weight
   if exponent == 0 { return Nat.from_u64(u64(fraction)) }
@@ -34,7 +34,7 @@ pub fn compare(a: Int, b: Int) -> Int? {
 // Rounds an exact answer, by searching all the encodings for the two that it lies between.
 // `compare_to(n)` gives the sign of the answer's absolute value minus n * 2^-285. That's half the
 // smallest subnormal, so that the midpoint of two numbers is a whole n too.
-fn nearest(negative: Bool, compare_to: fn(Nat) -> Int) -> Int {
+pub fn nearest(negative: Bool, compare_to: fn(Nat) -> Int) -> Int {
   var below = 0, above = infinity
   while above - below > 1 {
     middle = (below + above) / 2
@@ -46,7 +46,7 @@ fn nearest(negative: Bool, compare_to: fn(Nat) -> Int) -> Int {
   signed(negative, if is_below { below } else { above })
 }
 
-fn signed(negative: Bool, magnitude: Int) -> Int {
+pub fn signed(negative: Bool, magnitude: Int) -> Int {
   if negative { sign_weight + magnitude } else { magnitude }
 }
 

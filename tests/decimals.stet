@@ -1,0 +1,38 @@
+// Conversions that are likely to be hard, done both by the package and by the exact model.
+
+import forty
+import random { Rng }
+import ./exact
+import ./exact_decimal { nat, ten_to }
+import ./samples
+
+// Describes the text if the package reads it wrongly.
+pub fn misreading(text: Str) -> Text? {
+  actual = forty.from_decimal(text).map(x => Int(x.bits()))
+  if actual == exact_decimal.read(text) { none } else { "{text} was misread" }
+}
+
+// A well-formed text, with its point anywhere and an exponent to make up for that.
+pub fn hard_text(edit rng: Rng) -> Text {
+  (significant, tens) = hard_value(edit rng)
+  digits = "0".repeat(rng.below(2) * rng.below(300)) + significant
+  point = rng.between(0, digits.size)
+  sign = ["", "+", "-"][rng.below(3)]
+  "{sign}{digits[..point]}.{digits[point..]}e{tens + digits.size - point}"
+}
+
+// Digits and a power of ten. They're at or near a tie, or else of any size in or out of range.
+fn hard_value(edit rng: Rng) -> (Text, Int) {
+  below = samples.number(edit rng) % (1 << 39) % exact.infinity
+  extra = rng.below(2) * rng.below(100)
+  tie = exact.units(below).add(exact.units(below + 1)).mul(nat(5).pow(285)).mul(ten_to(extra))
+  digits = tie.decimal()
+  place = rng.below(digits.size)
+  match rng.below(5) {
+    0 => (digits, -285 - extra)
+    1 => (tie.add(ten_to(place)).decimal(), -285 - extra)
+    2 => (tie.to_integer().sub(ten_to(place).to_integer()).decimal(), -285 - extra)
+    3 => (digits[..digits.size - place], place - 285 - extra)
+    else => ("{rng.below(1 << rng.between(1, 62))}", rng.between(-110, 85))
+  }
+}

@@ -1,0 +1,58 @@
+// The slow way to convert between decimal and bare encodings. It's written from the rules that
+// README.md gives, and shares nothing with the package.
+
+import big { Integer, Nat }
+import ./exact
+
+// What the last byte of an unsigned text was part of.
+type Stage = start | whole | bare_point | fraction | mark | exponent_sign | exponent | malformed
+
+table next_stage(stage: Stage, c: u8) -> Stage {
+  :start or :whole                     | '0'..='9'  => :whole
+  :start                               | '.'        => :bare_point
+  :whole                               | '.'        => :fraction
+  :bare_point or :fraction             | '0'..='9'  => :fraction
+  :whole or :fraction                  | 'e' or 'E' => :mark
+  :mark                                | '+' or '-' => :exponent_sign
+  :mark or :exponent_sign or :exponent | '0'..='9'  => :exponent
+  _                                    | _          => :malformed
+}
+
+pub fn read(text: Str) -> Int? {
+  negative = text.starts_with("-")
+  rest = text.strip_prefix("-") else text.trim_prefix("+")
+  if rest.lower_ascii() == "inf" { return exact.signed(negative, exact.infinity) }
+  if rest.lower_ascii() == "nan" { return exact.nan }
+
+  var stage = Stage.start, digits = Nat.zero(), places = 0, exponent = Nat.zero()
+  for c in rest.bytes {
+    stage = next_stage(stage, c)
+    digit = nat(c.to_digit(10) else continue)
+    edit number = if stage is :exponent { exponent } else { digits }
+    number = number.mul(nat(10)).add(digit)
+    if stage is :fraction { places += 1 }
+  }
+
+  if stage is not (:whole | :fraction | :exponent) { return none }
+
+  // A power that outweighs all the digits by 10^100 is too large to work out, and far out of range.
+  is_tiny = rest.has('-')
+  if exponent.to_u64() is some(size) and size < text.size + 100 {
+    tens = (if is_tiny { -Int(size) } else { Int(size) }) - places
+    return exact.signed(negative, nearest(digits, tens))
+  }
+
+  exact.signed(negative, if is_tiny or digits.is_zero() { 0 } else { exact.infinity })
+}
+
+// The encoding that digits * 10^tens rounds to.
+fn nearest(digits: Nat, tens: Int) -> Int {
+  top = digits.mul(ten_to(tens)).shl(285)
+  bottom = ten_to(-tens)
+  exact.nearest(false, candidate => top.compare(candidate.mul(bottom)))
+}
+
+pub fn nat(n: Int) -> Nat { Nat.from_u64(u64(n)) }
+
+// It's 1 for a negative power.
+pub fn ten_to(power: Int) -> Nat { nat(10).pow(max(power, 0)) }

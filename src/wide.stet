@@ -27,6 +27,7 @@ inline fn Wide.new(n: Int) -> Wide {
 }
 
 inline fn Wide.is_zero(self) -> Bool { @size == 0 }
+inline fn Wide.is_odd(self) -> Bool { @size > 0 and @limbs[0] % 2 == 1 }
 
 inline fn Wide.to_int(self) -> Int {
   require @size <= 2

@@ -1,6 +1,6 @@
 // Conversions that are likely to be hard, done both by the package and by the exact model.
 
-import forty
+import forty { Places }
 import random { Rng }
 import ./exact
 import ./exact_decimal { nat, ten_to }
@@ -10,6 +10,23 @@ import ./samples
 pub fn misreading(text: Str) -> Text? {
   actual = forty.from_decimal(text).map(x => Int(x.bits()))
   if actual == exact_decimal.read(text) { none } else { "{text} was misread" }
+}
+
+// Describes the number if the package writes it wrongly to that many places.
+pub fn wrong_fixed(bits: Int, places: Places) -> Text? {
+  actual = forty.from_bits(u64(bits)).to_fixed(places)
+  expected = exact_decimal.fixed(bits, places)
+  if actual == expected { none } else { "{bits.hex(10)} was written as {actual}, not {expected}" }
+}
+
+// A count of places, which is often the one that makes this number a tie.
+pub fn hard_places(edit rng: Rng, bits: Int) -> Places {
+  exact_places = 284 - (exact.units(bits).trailing_zeros() else 0)
+  match rng.below(3) {
+    0 => (exact_places - rng.below(3)).clamp(0, 300)
+    1 => rng.between(0, 12)
+    else => rng.between(0, 300)
+  }
 }
 
 // A well-formed text, with its point anywhere and an exponent to make up for that.

@@ -45,6 +45,30 @@ pub fn read(text: Str) -> Int? {
   exact.signed(negative, if is_tiny or digits.is_zero() { 0 } else { exact.infinity })
 }
 
+pub fn fixed(x: Int, places: Int) -> Text {
+  if special(x) is some(name) { return name }
+
+  scaled = exact.units(x).mul(ten_to(places)).to_integer()
+  count =
+    scaled.div_rounded(Integer.from_int(1).shl(284), :half_even) else panic("2^284 isn't zero")
+  text = with_point(count.decimal(), places)
+  if count.is_zero() { text } else { sign(x) + text }
+}
+
+fn special(x: Int) -> Text? {
+  if exact.is_nan(x) { "nan" } else if exact.is_infinite(x) { "{sign(x)}inf" } else { none }
+}
+
+fn sign(x: Int) -> Text {
+  if exact.is_negative(x) { "-" } else { "" }
+}
+
+fn with_point(digits: Str, places: Int) -> Text {
+  padded = digits.pad_start(places + 1, '0')
+  point = padded.size - places
+  if places == 0 { padded } else { "{padded[..point]}.{padded[point..]}" }
+}
+
 // The encoding that digits * 10^tens rounds to.
 fn nearest(digits: Nat, tens: Int) -> Int {
   top = digits.mul(ten_to(tens)).shl(285)

@@ -1,0 +1,82 @@
+// Writing a number as decimal text.
+
+part of forty
+
+// How many digits to write after the point.
+pub type Places = Int where 0 <= it <= 300
+
+// This many bytes are always enough for `write_fixed`: a sign, 78 digits, a point and 300 places.
+pub const max_fixed_size = 380
+
+// The exact value rounded once at that place, with ties to even, so 0.125 to 2 places is 0.12. It
+// has no minus sign if all of its digits are zeros.
+pub fn Float40.to_fixed(self, places: Places) -> Text { fixed_draft(self, places).to_text() }
+
+// Puts that text at the start of the space without allocating, and returns its length. If it
+// doesn't fit, this returns none and changes nothing.
+pub fn Float40.write_fixed(self, places: Places, edit space: [u8]) -> Size? {
+  fixed_draft(self, places).copy_to(edit space)
+}
+
+fn fixed_draft(x: Float40, places: Places) -> Draft {
+  if not x.is_finite() { return special_draft(x) }
+
+  digits = rounded_at(x, places)
+  var draft = Draft {}
+  draft.prepend_number(digits, places)
+  if x.is_sign_negative() and not digits.is_zero() { draft.prepend('-') }
+  draft
+}
+
+// The nearest whole number to a finite x's absolute value times 10^places, with ties to even.
+fn rounded_at(x: Float40, places: Places) -> Wide {
+  require x.is_finite()
+
+  if x.is_zero() { return Wide.new(0) }
+  var wide = Wide.new(x.magnitude())
+  is_inexact = wide.scale(x.unpack().exponent + 1, places)
+  has_half = wide.divide(2) == 1
+  if has_half and (is_inexact or wide.is_odd()) { wide.mul_add(1, 1) }
+  wide
+}
+
+fn special_draft(x: Float40) -> Draft {
+  var draft = Draft {}
+  name: [Ascii; 3] = if x.is_nan() { ['n', 'a', 'n'] } else { ['i', 'n', 'f'] }
+  for c in reverse name { draft.prepend(c) }
+  if x.is_infinite() and x.is_sign_negative() { draft.prepend('-') }
+  draft
+}
+
+// A text on the stack. It's written from right to left, which is the order that digits come in.
+type Draft {
+  bytes: [Ascii; max_fixed_size] = [0; max_fixed_size],
+  start: Int where 0 <= it <= max_fixed_size = max_fixed_size,
+}
+
+inline fn Draft.prepend(edit self, c: Ascii) {
+  require @start > 0
+
+  @start -= 1
+  @bytes[@start] = c
+}
+
+// Writes digits / 10^places, with just that many places and at least one digit before them.
+fn Draft.prepend_number(edit self, digits: Wide, places: Places) {
+  var rest = digits
+  for _ in 0..places { @prepend(u8('0' + rest.divide(10))) }
+  if places > 0 { @prepend('.') }
+  loop {
+    @prepend(u8('0' + rest.divide(10)))
+    if rest.is_zero() { break }
+  }
+}
+
+fn Draft.to_text(self) -> Text { @bytes[@start..].as_str() }
+
+fn Draft.copy_to(self, edit space: [u8]) -> Size? {
+  size = max_fixed_size - @start
+  if size > space.size { return none }
+  space[..size].copy_from(@bytes[@start..])
+  size
+}

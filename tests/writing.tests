@@ -1,0 +1,65 @@
+import forty { Float40, Places }
+import random
+import ./decimals { wrong_fixed }
+import ./samples
+
+fn number(text: Str) -> Float40 { forty.from_decimal(text) else panic("it's well formed") }
+
+fn fixed(text: Str, places: Places) -> Text { number(text).to_fixed(places) }
+
+test fixed {
+  "0.125", 2         => "0.12"
+  "0.375", 2         => "0.38"
+  "2.5", 0           => "2"
+  "-0.5", 0          => "0"
+  "1099511627776", 0 => "1099511627776"
+  "499.9999998", 3   => "500.000"
+  "999.9996", 3      => "1000.000"
+  "-0.0004", 3       => "0.000"
+  "-0.0006", 3       => "-0.001"
+  "-0", 1            => "0.0"
+  "1.0005", 3        => "1.001"
+  "5400000.123", 3   => "5400000.121"
+  "0.1", 12          => "0.099999999977"
+  "-inf", 3          => "-inf"
+  "nan", 3           => "nan"
+}
+
+expect "{number("499.9999998")}" == "0x1.f3fffffcp+8"
+
+test "places run from 0 to 300" {
+  expect [-1, 0, 300, 301].map(count => Places.of(count) is not none) == [false, true, true, false]
+}
+
+test "edge cases are written to fixed places as the exact model writes them" {
+  places = each(0, 1, 3, 85, 86, 283, 284, 300)
+  for bits in samples.edges { expect wrong_fixed(bits, places) == none }
+}
+
+test "random numbers are written to fixed places as the exact model writes them" (seed: Int) {
+  var rng = random.new(seed)
+  for _ in 0..20 {
+    bits = samples.number(edit rng)
+    expect wrong_fixed(bits, decimals.hard_places(edit rng, bits)) == none
+  }
+}
+
+// Tries spaces that are too small, just enough and more than enough.
+fn check_spaces(text: Str, write: fn(edit [u8]) -> Size?) {
+  for room in [0, text.size - 1, text.size, text.size + 3] {
+    var space = List.filled(room, u8('#'))
+    fits = room >= text.size
+    expect write(edit space) == if fits { text.size } else { none }
+    expect space.utf8() == (if fits { text } else { "" }).pad_end(room, '#')
+  }
+}
+
+test "fixed places go at the start of a space, or not at all" (bits: forty.Bits, places: Places) {
+  x = forty.from_bits(bits)
+  check_spaces(x.to_fixed(places), (edit space) => x.write_fixed(places, edit space))
+}
+
+test "minus the largest number to 300 places just fills the space that's always enough" {
+  var space = [u8(0); forty.max_fixed_size]
+  expect forty.largest.neg().write_fixed(300, edit space) == 380 and space.size == 380
+}

@@ -26,6 +26,7 @@ part src/roots
 part src/polynomial
 part src/wide
 part src/reading
+part src/shortest
 part src/writing
 part src/meaning
 part src/answers

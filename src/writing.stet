@@ -8,6 +8,19 @@ pub type Places = Int where 0 <= it <= 300
 // This many bytes are always enough for `write_fixed`: a sign, 78 digits, a point and 300 places.
 pub const max_fixed_size = 380
 
+// This many are always enough for `write_decimal`: a sign, 11 digits, and 0.000 or .e-77.
+pub const max_decimal_size = 17
+
+// The fewest digits that `from_decimal` reads back as this number, and the nearest such. It's plain
+// from 0.0001 to under 10^10, as in 3204.117, and otherwise has an exponent, as in 1.5e-7.
+pub fn Float40.to_decimal(self) -> Text { shortest_draft(self).to_text() }
+
+// Puts that text at the start of the space without allocating, and returns its length. If it
+// doesn't fit, this returns none and changes nothing.
+pub fn Float40.write_decimal(self, edit space: [u8]) -> Size? {
+  shortest_draft(self).copy_to(edit space)
+}
+
 // The exact value rounded once at that place, with ties to even, so 0.125 to 2 places is 0.12. It
 // has no minus sign if all of its digits are zeros.
 pub fn Float40.to_fixed(self, places: Places) -> Text { fixed_draft(self, places).to_text() }
@@ -16,6 +29,48 @@ pub fn Float40.to_fixed(self, places: Places) -> Text { fixed_draft(self, places
 // doesn't fit, this returns none and changes nothing.
 pub fn Float40.write_fixed(self, places: Places, edit space: [u8]) -> Size? {
   fixed_draft(self, places).copy_to(edit space)
+}
+
+fn shortest_draft(x: Float40) -> Draft {
+  if not x.is_finite() { return special_draft(x) }
+
+  short = if x.is_zero() { Short { digits: 0, exponent: 0 } } else { shortest(x.unsigned_bits()) }
+  places = count_digits(short.digits) - 1
+  var draft = if -4 <= short.exponent + places < 10 {
+    plain_draft(short)
+  } else {
+    scientific_draft(short, places)
+  }
+
+  if x.is_sign_negative() { draft.prepend('-') }
+  draft
+}
+
+fn count_digits(n: Int) -> Int {
+  var count = 1, rest = n
+  while rest >= 10 {
+    rest /= 10
+    count += 1
+  }
+
+  count
+}
+
+fn plain_draft(short: Short) -> Draft {
+  var digits = Wide.new(short.digits), draft = Draft {}
+  if short.exponent > 0 { digits.mul_add(powers_of_ten[short.exponent], 0) }
+  draft.prepend_number(digits, max(-short.exponent, 0))
+  draft
+}
+
+fn scientific_draft(short: Short, places: Places) -> Draft {
+  exponent = short.exponent + places
+  var draft = Draft {}
+  draft.prepend_number(Wide.new(exponent.abs()), 0)
+  if exponent < 0 { draft.prepend('-') }
+  draft.prepend('e')
+  draft.prepend_number(Wide.new(short.digits), places)
+  draft
 }
 
 fn fixed_draft(x: Float40, places: Places) -> Draft {

@@ -19,6 +19,28 @@ pub fn wrong_fixed(bits: Int, places: Places) -> Text? {
   if actual == expected { none } else { "{bits.hex(10)} was written as {actual}, not {expected}" }
 }
 
+// Describes the number if its shortest form is wrong, too long for its space, or doesn't read back.
+pub fn wrong_shortest(bits: Int) -> Text? {
+  actual = forty.from_bits(u64(bits)).to_decimal()
+  expected = exact_decimal.shortest(bits)
+  if actual != expected {
+    return "{bits.hex(10)} was written as {actual}, not {expected}"
+  }
+
+  if actual.size > forty.max_decimal_size { return "{actual} is too long" }
+  if exact.is_nan(bits) or forty.from_decimal(actual)?.bits() == u64(bits) { return none }
+  "{actual} didn't read back as {bits.hex(10)}"
+}
+
+// An encoding. It's often at or next to a decimal with few digits, which may be on its boundary.
+pub fn hard_number(edit rng: Rng) -> Int {
+  if rng.below(2) == 0 { return samples.number(edit rng) }
+  tens = if rng.below(2) == 0 { rng.between(-3, 14) } else { rng.between(-95, 77) }
+  bits =
+    exact_decimal.read("{rng.below(1 << rng.between(1, 37))}e{tens}") else panic("it's well formed")
+  (bits + rng.between(-1, 1)).abs()
+}
+
 // A count of places, which is often the one that makes this number a tie.
 pub fn hard_places(edit rng: Rng, bits: Int) -> Places {
   exact_places = 284 - (exact.units(bits).trailing_zeros() else 0)

@@ -55,6 +55,36 @@ pub fn fixed(x: Int, places: Int) -> Text {
   if count.is_zero() { text } else { sign(x) + text }
 }
 
+pub fn shortest(x: Int) -> Text {
+  if special(x) is some(name) { return name }
+  if exact.is_zero(x) { return "{sign(x)}0" }
+
+  (count, tens) = fewest_digits(x % (1 << 39))
+  order = count.decimal().size - 1 + tens
+  digits = count.decimal().trim_chars("0")
+  if order < -4 or order >= 10 {
+    return "{sign(x)}{with_point(digits, digits.size - 1)}e{order}"
+  }
+
+  sign(x) + with_point(digits.pad_end(max(order + 1, 0), '0'), max(digits.size - 1 - order, 0))
+}
+
+// Tries one significant digit, then two, and so on. At each length, only the decimals on either
+// side of the number are worth trying, and the better one goes first.
+fn fewest_digits(x: Int) -> (Nat, Int) {
+  in_full = exact.units(x).mul(nat(5).pow(284))  // This counts 10^-284s.
+  for dropped in reverse 0..in_full.decimal().size {
+    for rounding in [Round.half_even, :down, :up] {
+      count = in_full.to_integer().div_rounded(ten_to(dropped).to_integer(), rounding)
+        else panic("a power isn't zero")
+
+      if nearest(count.magnitude, dropped - 284) == x { return (count.magnitude, dropped - 284) }
+    }
+  }
+
+  panic("all of a number's digits read back as it")
+}
+
 fn special(x: Int) -> Text? {
   if exact.is_nan(x) { "nan" } else if exact.is_infinite(x) { "{sign(x)}inf" } else { none }
 }

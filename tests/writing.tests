@@ -1,6 +1,6 @@
 import forty { Float40, Places }
 import random
-import ./decimals { wrong_fixed }
+import ./decimals { wrong_fixed, wrong_shortest }
 import ./samples
 
 fn number(text: Str) -> Float40 { forty.from_decimal(text) else panic("it's well formed") }
@@ -62,4 +62,63 @@ test "fixed places go at the start of a space, or not at all" (bits: forty.Bits,
 test "minus the largest number to 300 places just fills the space that's always enough" {
   var space = [u8(0); forty.max_fixed_size]
   expect forty.largest.neg().write_fixed(300, edit space) == 380 and space.size == 380
+}
+
+fn shortest(text: Str) -> Text { number(text).to_decimal() }
+
+test shortest {
+  "3204.117"       => "3204.117"
+  "0.1"            => "0.1"
+  "5400000.05"     => "5400000.05"
+  "+.5"            => "0.5"
+  "5."             => "5"
+  "-0012.50E+1"    => "-125"
+  "0"              => "0"
+  "-0"             => "-0"
+  "-INF"           => "-inf"
+  "-NaN"           => "nan"
+  "268435456.25"   => "268435456.2"  // Each of these two is a tie.
+  "268435456.75"   => "268435456.8"
+  "17592186044416" => "1.759218605e13"  // The nearer 1.759218604e13 isn't 2^44 when it's read.
+  "1099511627776"  => "1.099511628e12"
+  "1e9"            => "1000000000"
+  "9999999999"     => "1e10"
+  "0.0001"         => "0.0001"
+  "0.00001"        => "1e-5"
+}
+
+expect forty.largest.to_decimal() == "1.157920892e77"
+expect forty.smallest.to_decimal() == "3e-86"
+expect forty.one.div(forty.from_int(3)).to_decimal() == "0.3333333333"
+expect number("0.1").add(number("0.2")).to_decimal() == "0.2999999998"
+
+test "edge cases and the smallest numbers have the exact model's shortest form" {
+  for bits in samples.edges { expect wrong_shortest(bits) == none }
+  for bits in 0..40 { expect wrong_shortest(bits) == none }
+}
+
+test "hard numbers have the exact model's shortest form" (seed: Int) {
+  var rng = random.new(seed)
+  for _ in 0..5 {
+    expect wrong_shortest(decimals.hard_number(edit rng)) == none
+  }
+}
+
+test "at every exponent, the numbers around a power of two read back from their shortest form" {
+  for field in 1..=511 {
+    for bits in (field << 30) - 2..=min((field << 30) + 2, 511 << 30) {
+      expect number(forty.from_bits(u64(bits)).to_decimal()).bits() == bits
+    }
+  }
+}
+
+test "the shortest form goes at the start of a space, or not at all" (bits: forty.Bits) {
+  for x in [number("3204.117"), forty.infinity.neg(), forty.nan, forty.from_bits(bits)] {
+    check_spaces(x.to_decimal(), (edit space) => x.write_decimal(edit space))
+  }
+}
+
+test "a shortest form can just fill the space that's always enough" {
+  var space = [u8(0); forty.max_decimal_size]
+  expect number("-0.00010000000003").write_decimal(edit space) == 17 and space.size == 17
 }

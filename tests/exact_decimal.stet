@@ -72,11 +72,11 @@ pub fn shortest(x: Int) -> Text {
 // Tries one significant digit, then two, and so on. At each length, only the decimals on either
 // side of the number are worth trying, and the better one goes first.
 fn fewest_digits(x: Int) -> (Nat, Int) {
-  in_full = exact.units(x).mul(nat(5).pow(284))  // This counts 10^-284s.
+  in_full = exact.units(x).mul(nat(5).pow(284)).to_integer()  // This counts 10^-284s.
   for dropped in reverse 0..in_full.decimal().size {
     for rounding in [Round.half_even, :down, :up] {
-      count = in_full.to_integer().div_rounded(ten_to(dropped).to_integer(), rounding)
-        else panic("a power isn't zero")
+      count =
+        in_full.div_rounded(ten_to(dropped).to_integer(), rounding) else panic("a power isn't zero")
 
       if nearest(count.magnitude, dropped - 284) == x { return (count.magnitude, dropped - 284) }
     }

@@ -1,6 +1,6 @@
 // Surveys a hundred thousand made-up landmarks with a simulated theodolite, and reports its errors.
 
-import ./measure { Errors, widened }
+import ./measure { Errors }
 import ./survey { Landmark }
 import ./trig
 
@@ -25,10 +25,10 @@ fn main() {
 }
 
 fn landmark_row(landmark: Landmark) -> Text {
-  place = survey.place_of(landmark.fix.position)
-  miss = survey.distance(place, landmark.truth) * 1e3
-  numbers = [place.east, place.north, place.height, widened(landmark.fix.range), miss]
-  row("", numbers.map(number => number.to_fixed(3)))
+  point = landmark.fix.position
+  miss = survey.distance(survey.place_of(point), landmark.truth) * 1e3
+  lengths = [point.east, point.north, point.height, landmark.fix.range]
+  row("", lengths.map(length => length.to_fixed(3)) + [miss.to_fixed(3)])
 }
 
 fn error_row(label: Str, errors: Errors, scale: F64) -> Text {

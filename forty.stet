@@ -37,6 +37,7 @@ part proofs/quotients
 part proofs/roots
 part proofs/integers
 part proofs/polynomial
+part proofs/wide
 
 const fraction_width = 30
 const bias = 255

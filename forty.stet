@@ -30,6 +30,7 @@ part src/shortest
 part src/writing
 part src/meaning
 part src/answers
+part src/numerals
 part proofs/values
 part proofs/rounding
 part proofs/words
@@ -38,6 +39,7 @@ part proofs/roots
 part proofs/integers
 part proofs/polynomial
 part proofs/wide
+part proofs/reading
 
 const fraction_width = 30
 const bias = 255

@@ -195,5 +195,9 @@ inline fn Powers.take_factor(edit self) -> Factor {
   }
 }
 
-// The power of two that's within a factor of 4 of 10^count, for a count from -96 to 96.
-inline fn bits_in_digits(count: Int) -> Int { count * 10 / 3 }
+// The exponent of a power of two that's within a factor of 4 of 10^count.
+inline fn bits_in_digits(count: Int) -> Int {
+  require -96 <= count <= 96
+
+  count * 10 / 3
+}

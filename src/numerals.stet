@@ -66,3 +66,56 @@ internal spec fn is_nearest_decimal(code: Int, digits: Int, tens: Int) -> Bool {
 
   is_nearest_ratio(code, digits * pow10(tens) * unit(0), pow10(-tens))
 }
+
+// Whether a text is a numeral with this sign, that's worth digits * 10^tens.
+internal spec fn spells(text: [u8], is_negative: Bool, digits: Int, tens: Int) -> Bool {
+  opaque
+
+  body = unsigned(text)
+  is_minus(text) == is_negative
+    and is_numeral(body)
+    and digits_of(body) == digits
+    and tens_of(body) == tens
+}
+
+// The text of n / 10^places. It has just that many places, after a whole part with no spare zeros.
+internal spec fn with_places(n: Int, places: Int) -> [u8] {
+  decreases max(n, 0) + max(places, 0)
+  claim result.size > 0
+
+  last = [u8('0' + n.abs() % 10)]
+  if places <= 0 and n < 10 { return last }
+  with_places(n / 10, max(places - 1, 0)) + if places == 1 { ['.'] + last } else { last }
+}
+
+internal spec fn minus_if(is_negative: Bool) -> [u8] {
+  if is_negative { ['-'] } else { [] }
+}
+
+// The text of an infinity or a NaN.
+spec fn special_text(x: Float40) -> [u8] {
+  if x.is_nan() { "nan" } else if x.is_sign_negative() { "-inf" } else { "inf" }
+}
+
+// Whether n is the nearest whole number to a size in grains, with ties to even.
+spec fn is_nearest_count(n: Int, size: Int) -> Bool {
+  miss = 2 * (size - n * unit(0)).abs()
+  miss < unit(0) or (miss == unit(0) and n % 2 == 0)
+}
+
+internal spec fn is_fixed_text(text: [u8], x: Float40, places: Int) -> Bool {
+  opaque
+
+  if not x.is_finite() { return text == special_text(x) }
+  digits = digits_of(unsigned(text))
+  is_negative = x.is_sign_negative() and digits != 0
+  text == minus_if(is_negative) + with_places(digits, places)
+    and spells(text, is_negative, digits, -places)
+    and is_nearest_count(digits, value(x).abs() * pow10(places))
+}
+
+// Whether a text was put at the start of a space and its size returned, or else didn't fit.
+internal spec fn was_put(text: [u8], before: [u8], after: [u8], size: Int?) -> Bool {
+  if text.size > before.size { return size is none and after == before }
+  size == some(text.size) and after == text + before[text.size..]
+}

@@ -23,11 +23,17 @@ pub fn Float40.write_decimal(self, edit space: [u8]) -> Size? {
 
 // The exact value rounded once at that place, with ties to even, so 0.125 to 2 places is 0.12. It
 // has no minus sign if all of its digits are zeros.
-pub fn Float40.to_fixed(self, places: Places) -> Text { fixed_draft(self, places).to_text() }
+pub fn Float40.to_fixed(self, places: Places) -> Text {
+  claim is_fixed_text(result, self, places), result.size <= max_fixed_size
+
+  fixed_draft(self, places).to_text()
+}
 
 // Puts that text at the start of the space without allocating, and returns its length. If it
 // doesn't fit, this returns none and changes nothing.
 pub fn Float40.write_fixed(self, places: Places, edit space: [u8]) -> Size? {
+  claim was_put(@to_fixed(places), old space, space, result)
+
   fixed_draft(self, places).copy_to(edit space)
 }
 
@@ -74,31 +80,53 @@ fn scientific_draft(short: Short, places: Places) -> Draft {
 }
 
 fn fixed_draft(x: Float40, places: Places) -> Draft {
+  claim is_fixed_text(result.text(), x, places)
+
   if not x.is_finite() { return special_draft(x) }
 
   digits = rounded_at(x, places)
   var draft = Draft {}
+  proof count_has_378_digits(x, places, digits.value())
+  proof size_with_places(digits.value(), places, 378)
   draft.prepend_number(digits, places)
-  if x.is_sign_negative() and not digits.is_zero() { draft.prepend('-') }
+  is_negative = x.is_sign_negative() and not digits.is_zero()
+  if is_negative { draft.prepend('-') }
+  prove draft.text() == minus_if(is_negative) + with_places(digits.value(), places)
+  proof text_is_spelled(is_negative, digits.value(), places, [], 0)
   draft
 }
 
 // The nearest whole number to a finite x's absolute value times 10^places, with ties to even.
 fn rounded_at(x: Float40, places: Places) -> Wide {
   require x.is_finite()
+  claim is_nearest_count(result.value(), value(x).abs() * pow10(places))
 
   if x.is_zero() { return Wide.new(0) }
   var wide = Wide.new(x.magnitude())
-  is_inexact = wide.scale(x.unpack().exponent + 1, places)
+  twos = x.unpack().exponent + 1  // The extra bit is a guard bit.
+  proof scaled_number_fits(x.magnitude(), twos, places)
+  is_inexact = wide.scale(twos, places)
+  spec halves = wide.value()
   has_half = wide.divide(2) == 1
-  if has_half and (is_inexact or wide.is_odd()) { wide.mul_add(1, 1) }
+  rounds_up = has_half and (is_inexact or wide.is_odd())
+  proof count_is_nearest(x, places, halves, is_inexact, wide.value() + Int(rounds_up))
+  proof count_has_378_digits(x, places, wide.value() + Int(rounds_up))
+  if rounds_up { wide.mul_add(1, 1) }
   wide
 }
 
 fn special_draft(x: Float40) -> Draft {
+  require not x.is_finite()
+  claim result.text() == special_text(x)
+
   var draft = Draft {}
   name: [Ascii; 3] = if x.is_nan() { ['n', 'a', 'n'] } else { ['i', 'n', 'f'] }
-  for c in reverse name { draft.prepend(c) }
+  for at, c in reverse name {
+    invariant draft.text() == name[at..]
+
+    draft.prepend(c)
+  }
+
   if x.is_infinite() and x.is_sign_negative() { draft.prepend('-') }
   draft
 }
@@ -109,8 +137,11 @@ type Draft {
   start: Int where 0 <= it <= max_fixed_size = max_fixed_size,
 }
 
+spec fn Draft.text(self) -> [u8] { @bytes[@start..] }
+
 inline fn Draft.prepend(edit self, c: Ascii) {
   require @start > 0
+  claim @text() == [c] + (old self).text(), @start == old @start - 1
 
   @start -= 1
   @bytes[@start] = c
@@ -118,18 +149,27 @@ inline fn Draft.prepend(edit self, c: Ascii) {
 
 // Writes digits / 10^places, with just that many places and at least one digit before them.
 fn Draft.prepend_number(edit self, digits: Wide, places: Places) {
-  var rest = digits
-  for _ in 0..places { @prepend(u8('0' + rest.divide(10))) }
-  if places > 0 { @prepend('.') }
+  spec finished = with_places(digits.value(), places) + (old self).text()
+  proved require with_places(digits.value(), places).size <= @start
+  claim @text() == finished
+
+  var rest = digits, places_left = places
   loop {
+    invariant places_left >= 0, with_places(rest.value(), places_left) + @text() == finished
+    decreases @start
+
     @prepend(u8('0' + rest.divide(10)))
-    if rest.is_zero() { break }
+    if places_left == 0 and rest.is_zero() { return }
+    if places_left == 1 { @prepend('.') }
+    if places_left > 0 { places_left -= 1 }
   }
 }
 
 fn Draft.to_text(self) -> Text { @bytes[@start..].as_str() }
 
 fn Draft.copy_to(self, edit space: [u8]) -> Size? {
+  claim was_put(@text(), old space, space, result)
+
   size = max_fixed_size - @start
   if size > space.size { return none }
   space[..size].copy_from(@bytes[@start..])

@@ -40,6 +40,7 @@ part proofs/integers
 part proofs/polynomial
 part proofs/wide
 part proofs/reading
+part proofs/shortest
 part proofs/writing
 
 const fraction_width = 30

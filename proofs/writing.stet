@@ -10,6 +10,22 @@ proof fn size_with_places(n: Int, places: Int, count: Int) {
   if count > 1 { size_with_places(n / 10, max(places - 1, 0), count - 1) }
 }
 
+proof fn plain_text_fits(digits: Int, count: Int, zeros: Int, places: Int) {
+  require 0 <= digits < pow10(count),
+    digits < 1 << 42,
+    count >= 0,
+    zeros >= 0,
+    count + zeros <= 15,
+    0 <= places < 15
+  claim fits_wide(digits * pow10(zeros)), with_places(digits * pow10(zeros), places).size <= 16
+
+  scaled_number_fits(digits, 0, zeros)
+  scaling_keeps_order(digits, pow10(count), pow10(zeros))
+  pow10_of_sum(count, zeros)
+  pow10_grows(count + zeros, 15)
+  size_with_places(digits * pow10(zeros), places, 15)
+}
+
 proof fn parts_with_places(n: Int, places: Int) {
   spec text = with_places(n, places)
   spec point = text.size - places - min(places, 1)

@@ -114,6 +114,17 @@ internal spec fn is_fixed_text(text: [u8], x: Float40, places: Int) -> Bool {
     and is_nearest_count(digits, value(x).abs() * pow10(places))
 }
 
+// Whether a text is one that `from_decimal` has to read as x, or as the usual NaN if x is a NaN.
+internal spec fn is_text_for(text: [u8], x: Float40) -> Bool {
+  opaque
+
+  if not x.is_finite() { return text == special_text(x) }
+  body = unsigned(text)
+  is_numeral(body)
+    and is_minus(text) == x.is_sign_negative()
+    and is_nearest_decimal(x.unsigned_bits(), digits_of(body), tens_of(body))
+}
+
 // Whether a text was put at the start of a space and its size returned, or else didn't fit.
 internal spec fn was_put(text: [u8], before: [u8], after: [u8], size: Int?) -> Bool {
   if text.size > before.size { return size is none and after == before }

@@ -13,11 +13,17 @@ pub const max_decimal_size = 17
 
 // The fewest digits that `from_decimal` reads back as this number, and the nearest such. It's plain
 // from 0.0001 to under 10^10, as in 3204.117, and otherwise has an exponent, as in 1.5e-7.
-pub fn Float40.to_decimal(self) -> Text { shortest_draft(self).to_text() }
+pub fn Float40.to_decimal(self) -> Text {
+  claim is_text_for(result, self), result.size <= max_decimal_size
+
+  shortest_draft(self).to_text()
+}
 
 // Puts that text at the start of the space without allocating, and returns its length. If it
 // doesn't fit, this returns none and changes nothing.
 pub fn Float40.write_decimal(self, edit space: [u8]) -> Size? {
+  claim was_put(@to_decimal(), old space, space, result)
+
   shortest_draft(self).copy_to(edit space)
 }
 
@@ -38,44 +44,80 @@ pub fn Float40.write_fixed(self, places: Places, edit space: [u8]) -> Size? {
 }
 
 fn shortest_draft(x: Float40) -> Draft {
+  claim is_text_for(result.text(), x), result.text().size <= max_decimal_size
+
   if not x.is_finite() { return special_draft(x) }
 
   short = if x.is_zero() { Short { digits: 0, exponent: 0 } } else { shortest(x.unsigned_bits()) }
-  places = count_digits(short.digits) - 1
-  var draft = if -4 <= short.exponent + places < 10 {
-    plain_draft(short)
+  proof tiny_decimal_underflows(0, 0, 0)
+  prove is_nearest_decimal(x.unsigned_bits(), short.digits, short.exponent)
+  count = count_digits(short.digits)
+  if -4 < count + short.exponent <= 10 {
+    proof zeros_become_an_exponent(
+      x.unsigned_bits(),
+      short.digits,
+      max(short.exponent, 0),
+      min(short.exponent, 0),
+    )
+    plain_draft(x.is_sign_negative(), short, count)
   } else {
-    scientific_draft(short, places)
+    scientific_draft(x.is_sign_negative(), short, count)
   }
-
-  if x.is_sign_negative() { draft.prepend('-') }
-  draft
 }
 
 fn count_digits(n: Int) -> Int {
-  var count = 1, rest = n
-  while rest >= 10 {
-    rest /= 10
+  require 0 <= n < 100_000_000_000
+  claim 1 <= result <= 11, n < pow10(result)
+
+  prove pow10(11) == 100_000_000_000 by { unfold pow10(11) 12 }
+  var count = 1, limit = 10
+  while n >= limit {
+    invariant 1 <= count <= 11, limit == pow10(count)
+
+    limit *= 10
     count += 1
   }
 
   count
 }
 
-fn plain_draft(short: Short) -> Draft {
+fn plain_draft(is_negative: Bool, short: Short, count: Int) -> Draft {
+  require 1 <= count <= 11, -4 < count + short.exponent <= 10
+  proved require short.digits < pow10(count)
+  claim spells(
+    result.text(),
+    is_negative,
+    short.digits * pow10(short.exponent),
+    min(short.exponent, 0),
+  )
+  claim result.text().size <= max_decimal_size
+
+  zeros = max(short.exponent, 0)
+  places = max(-short.exponent, 0)
   var digits = Wide.new(short.digits), draft = Draft {}
-  if short.exponent > 0 { digits.mul_add(powers_of_ten[short.exponent], 0) }
-  draft.prepend_number(digits, max(-short.exponent, 0))
+  proof table_has_powers(zeros)
+  proof plain_text_fits(short.digits, count, zeros, places)
+  digits.mul_add(powers_of_ten[zeros], 0)
+  draft.prepend_number(is_negative, digits, places)
+  proof text_is_spelled(is_negative, digits.value(), places, [], 0)
   draft
 }
 
-fn scientific_draft(short: Short, places: Places) -> Draft {
-  exponent = short.exponent + places
+fn scientific_draft(is_negative: Bool, short: Short, count: Int) -> Draft {
+  require 1 <= count <= 11
+  proved require short.digits < pow10(count)
+  claim spells(result.text(), is_negative, short.digits, short.exponent)
+  claim result.text().size <= max_decimal_size
+
+  exponent = short.exponent + count - 1
+  proof table_has_powers(2)
+  proof size_with_places(exponent.abs(), 0, 2)
+  proof size_with_places(short.digits, count - 1, count)
   var draft = Draft {}
-  draft.prepend_number(Wide.new(exponent.abs()), 0)
-  if exponent < 0 { draft.prepend('-') }
+  draft.prepend_number(exponent < 0, Wide.new(exponent.abs()), 0)
   draft.prepend('e')
-  draft.prepend_number(Wide.new(short.digits), places)
+  proof text_is_spelled(is_negative, short.digits, count - 1, draft.text(), exponent)
+  draft.prepend_number(is_negative, Wide.new(short.digits), count - 1)
   draft
 }
 
@@ -88,10 +130,8 @@ fn fixed_draft(x: Float40, places: Places) -> Draft {
   var draft = Draft {}
   proof count_has_378_digits(x, places, digits.value())
   proof size_with_places(digits.value(), places, 378)
-  draft.prepend_number(digits, places)
   is_negative = x.is_sign_negative() and not digits.is_zero()
-  if is_negative { draft.prepend('-') }
-  prove draft.text() == minus_if(is_negative) + with_places(digits.value(), places)
+  draft.prepend_number(is_negative, digits, places)
   proof text_is_spelled(is_negative, digits.value(), places, [], 0)
   draft
 }
@@ -148,10 +188,10 @@ inline fn Draft.prepend(edit self, c: Ascii) {
 }
 
 // Writes digits / 10^places, with just that many places and at least one digit before them.
-fn Draft.prepend_number(edit self, digits: Wide, places: Places) {
+fn Draft.prepend_number(edit self, is_negative: Bool, digits: Wide, places: Places) {
   spec finished = with_places(digits.value(), places) + (old self).text()
-  proved require with_places(digits.value(), places).size <= @start
-  claim @text() == finished
+  proved require Int(is_negative) + with_places(digits.value(), places).size <= @start
+  claim @text() == minus_if(is_negative) + finished
 
   var rest = digits, places_left = places
   loop {
@@ -159,10 +199,12 @@ fn Draft.prepend_number(edit self, digits: Wide, places: Places) {
     decreases @start
 
     @prepend(u8('0' + rest.divide(10)))
-    if places_left == 0 and rest.is_zero() { return }
+    if places_left == 0 and rest.is_zero() { break }
     if places_left == 1 { @prepend('.') }
     if places_left > 0 { places_left -= 1 }
   }
+
+  if is_negative { @prepend('-') }
 }
 
 fn Draft.to_text(self) -> Text { @bytes[@start..].as_str() }

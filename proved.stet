@@ -1,6 +1,6 @@
 // The package's laws. This file is only here for its proofs, and users can't import it.
 
-import ./forty { Bits, Comparison, Float40, Polynomial }
+import ./forty { Bits, Comparison, Float40, Places, Polynomial }
 
 part proofs/laws
 
@@ -208,6 +208,108 @@ pub proof fn just_numbers_that_fit_become_integers(x: Float40) {
 
   meanings_agree(x)
   prove forty.unit(0) == whole() * grains() by { unfold forty.unit(0) }
+}
+
+// The pieces of a decimal text, in order. This is worded apart from src/numerals.stet, which cuts a
+// text up as the code does.
+pub spec data Pieces {
+  sign: [u8],
+  whole: [u8],
+  point: [u8],
+  fraction: [u8],
+  mark: [u8],
+  exponent_sign: [u8],
+  exponent: [u8],
+}
+
+spec fn is_sign(text: [u8]) -> Bool { text == "" or text == "+" or text == "-" }
+
+spec fn are_digits(text: [u8]) -> Bool {
+  every c in text { '0' <= c <= '9' }
+}
+
+spec fn is_made_of(text: [u8], p: Pieces) -> Bool {
+  text == p.sign + p.whole + p.point + p.fraction + p.mark + p.exponent_sign + p.exponent
+    and is_sign(p.sign)
+    and is_sign(p.exponent_sign)
+    and are_digits(p.whole)
+    and are_digits(p.fraction)
+    and are_digits(p.exponent)
+    and p.whole.size + p.fraction.size > 0
+    and (p.point == "." or (p.point == "" and p.fraction == ""))
+    and if p.exponent == "" {
+      p.mark == "" and p.exponent_sign == ""
+    } else {
+      p.mark == "e" or p.mark == "E"
+    }
+}
+
+spec fn integer(sign: [u8], digits: [u8]) -> Int {
+  if sign == "-" { -value_of_digits(digits, 10) } else { value_of_digits(digits, 10) }
+}
+
+pub proof fn no_number_is_nearer_to_a_text(text: [u8], p: Pieces, rival: Float40) {
+  spec tens = integer(p.exponent_sign, p.exponent) - p.fraction.size
+  spec top = integer(p.sign, p.whole + p.fraction) * pow10(tens) * whole()
+
+  require is_made_of(text, p), not is_nan(rival)
+
+  claim forty.from_decimal(text) is some(x)
+    and beats(x, rival, top, pow10(-tens))
+    and shows_overflow(x, top, pow10(-tens))
+    and is_negative(x) == (p.sign == "-")
+
+  pieces_are_found(text, p)
+  if forty.from_decimal(text) is some(x) {
+    decimal_is_best(x, rival, value_of_digits(p.whole + p.fraction, 10), tens, top)
+  }
+}
+
+spec fn is_signed_word(text: [u8], word: [u8]) -> Bool {
+  text.size >= 3
+    and is_sign(text[..text.size - 3])
+    and text[text.size - 3..].equals_no_case_ascii(word)
+}
+
+pub proof fn no_malformed_text_is_read(text: [u8]) {
+  claim if forty.from_decimal(text) is some(x) {
+    is_made_of(text, pieces_of(text))
+      or (is_signed_word(text, "inf") and is_infinite(x) and is_negative(x) == (text[0] == '-'))
+      or (is_signed_word(text, "nan") and x.bits() == forty.nan.bits())
+  }
+
+  if forty.is_numeral(forty.unsigned(text)) { numeral_has_pieces(text) }
+}
+
+pub proof fn the_shortest_form_reads_back(x: Float40) {
+  claim forty.from_decimal(x.to_decimal()) is some(back)
+    and back.bits() == if is_nan(x) { forty.nan.bits() } else { x.bits() }
+
+  forty.text_reads_back(x.to_decimal(), x)
+}
+
+pub proof fn fixed_places_are_rounded_once(x: Float40, places: Places) {
+  spec p = pieces_of(x.to_fixed(places))
+  spec count = integer(p.sign, p.whole + p.fraction)
+  spec twice_miss = 2 * (value(x) * pow10(places) - count * whole()).abs()
+
+  require is_finite(x)
+
+  claim is_made_of(x.to_fixed(places), p), p.fraction.size == places, p.exponent == ""
+  claim twice_miss < whole() or (twice_miss == whole() and count % 2 == 0)
+  claim (p.sign == "-") == (count < 0)
+
+  fixed_text_is_nearest(x.to_fixed(places), x, places)
+}
+
+pub fn conversions_are_safe(text: [u8], x: Float40, places: Places, edit space: [u8]) {
+  claim never allocates
+  claim terminates
+  claim never panics
+
+  _ = forty.from_decimal(text)
+  _ = x.write_decimal(edit space)
+  _ = x.write_fixed(places, edit space)
 }
 
 pub data Answers {

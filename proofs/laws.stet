@@ -259,3 +259,94 @@ proof fn root_is_nearest(x: Float40, rival: Float40, square: Int) {
     forty.squares_are_in_order(twice_midpoint * grains(), forty.boundary(code(x) - 1))
   }
 }
+
+spec fn pieces_of(text: [u8]) -> Pieces {
+  body = forty.unsigned(text)
+  mark = forty.mark_in(body)
+  power = body[min(mark + 1, body.size)..]
+  Pieces {
+    sign: text[..text.size - body.size],
+    whole: forty.whole_of(body),
+    point: body[forty.point_in(body)..min(forty.point_in(body) + 1, mark)],
+    fraction: forty.fraction_of(body),
+    mark: body[mark..min(mark + 1, body.size)],
+    exponent_sign: power[..power.size - forty.unsigned(power).size],
+    exponent: forty.unsigned(power),
+  }
+}
+
+proof fn numeral_has_pieces(text: [u8]) {
+  require forty.is_numeral(forty.unsigned(text))
+  claim is_made_of(text, pieces_of(text))
+}
+
+proof fn sign_is_found(text: [u8], sign: [u8], rest: [u8]) {
+  require text == sign + rest, is_sign(sign), rest.size > 0, rest[0] != '+', rest[0] != '-'
+  claim forty.unsigned(text) == rest, forty.is_minus(text) == (sign == "-")
+}
+
+proof fn pieces_are_found(text: [u8], p: Pieces) {
+  require is_made_of(text, p)
+  claim forty.spells(
+    text,
+    p.sign == "-",
+    value_of_digits(p.whole + p.fraction, 10),
+    integer(p.exponent_sign, p.exponent) - p.fraction.size,
+  )
+
+  number = p.whole + p.point + p.fraction
+  power = p.exponent_sign + p.exponent
+  body = number + p.mark + power
+  prove every c in number { c == '.' or '0' <= c <= '9' }
+  sign_is_found(text, p.sign, body)
+  prove p.mark.size == 0 or body[number.size] == p.mark[0]
+  prove forty.mark_in(body) == number.size
+  prove p.point.size == 0 or body[p.whole.size] == '.'
+  prove forty.point_in(body) == p.whole.size
+  prove forty.whole_of(body) == p.whole, forty.fraction_of(body) == p.fraction
+  if p.mark.size > 0 {
+    sign_is_found(body[number.size + 1..], p.exponent_sign, p.exponent)
+  }
+
+  prove forty.is_numeral(body), forty.exponent_of(body) == integer(p.exponent_sign, p.exponent)
+}
+
+proof fn decimal_is_best(x: Float40, rival: Float40, digits: Int, tens: Int, top: Int) {
+  spec size = digits * pow10(tens) * whole()
+
+  require not is_nan(rival), digits >= 0, forty.is_nearest_decimal(code(x), digits, tens)
+  require top == if is_negative(x) { -size } else { size }
+
+  claim is_best(x, rival, top, pow10(-tens))
+
+  prove forty.unit(0) == whole() * grains(), size >= 0
+  prove forty.is_nearest_ratio(code(x), size * grains(), pow10(-tens))
+  prove is_around(x, size, pow10(-tens))
+  nearest_is_best(x, rival, top, pow10(-tens))
+}
+
+proof fn fixed_text_is_nearest(text: [u8], x: Float40, places: Places) {
+  spec p = pieces_of(text)
+  spec digits = value_of_digits(p.whole + p.fraction, 10)
+  spec twice_miss = 2 * (value(x).abs() * pow10(places) - digits * whole()).abs()
+
+  require is_finite(x), forty.is_fixed_text(text, x, places)
+
+  claim is_made_of(text, p), p.fraction.size == places, p.exponent == ""
+  claim twice_miss < whole() or (twice_miss == whole() and digits % 2 == 0)
+  claim (p.sign == "-") == (is_negative(x) and digits != 0)
+
+  meanings_agree(x)
+  body = forty.unsigned(text)
+  prove forty.is_numeral(body), forty.tens_of(body) == -places, forty.digits_of(body) == digits
+  numeral_has_pieces(text)
+  forty.parts_with_places(digits, places)
+  sign_is_found(
+    text,
+    forty.minus_if(is_negative(x) and digits != 0),
+    forty.with_places(digits, places),
+  )
+  prove forty.mark_in(body) == body.size
+  prove forty.unit(0) == whole() * grains()
+  prove forty.value(x).abs() * pow10(places) == value(x).abs() * pow10(places) * grains()
+}

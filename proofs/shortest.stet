@@ -128,3 +128,18 @@ proof fn candidate_reads_back(
   word_compares_exactly(digits, low, below, twos, tens)
   word_compares_exactly(digits, high, above, twos, tens)
 }
+
+internal proof fn text_reads_back(text: [u8], x: Float40) {
+  require is_text_for(text, x), text.size <= max_decimal_size
+  claim from_decimal(text) is some(back)
+    and back.bits() == if x.is_nan() { nan.bits() } else { x.bits() }
+
+  body = unsigned(text)
+  if not x.is_finite() {
+    prove body == if x.is_nan() { "nan" } else { "inf" }
+    prove point_in(body) > 0, whole_of(body)[0] == body[0]
+    prove not is_numeral(body)
+  } else if from_decimal(text) is some(back) {
+    only_one_is_nearest(x.unsigned_bits(), back.unsigned_bits(), digits_of(body), tens_of(body))
+  }
+}

@@ -26,7 +26,7 @@ proof fn plain_text_fits(digits: Int, count: Int, zeros: Int, places: Int) {
   size_with_places(digits * pow10(zeros), places, 15)
 }
 
-proof fn parts_with_places(n: Int, places: Int) {
+internal proof fn parts_with_places(n: Int, places: Int) {
   spec text = with_places(n, places)
   spec point = text.size - places - min(places, 1)
 

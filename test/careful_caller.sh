@@ -1,6 +1,6 @@
 #!/bin/sh
 # A program that says `must not panic` can add the package with no warning of panics, and use all of
-# its arithmetic, and polynomials of sizes that nothing here has.
+# its arithmetic, its decimal texts, and polynomials of sizes that nothing here has.
 # That's proved afresh in the caller, where a guard can fail even though proved.stet passes.
 # It can also prove Horner's rule at a size of its own, which takes a claim like the one below.
 set -e
@@ -37,6 +37,14 @@ fn main() {
   [first, _, _, _, last] = Polynomial.new(a, [b; 11]).at_each([x; 5])
   Console.print("{first} {last} {Polynomial.new(b, [a; 24]).at(x)}")
   Console.print("{Polynomial.new(b, [a; 9]).at(x)}")
+
+  places = forty.Places.of(Env.args().size) else return
+  var space = [u8(0); 20]
+  size = x.write_decimal(edit space) else return
+  back = forty.from_decimal(space[..size]) else return
+  Console.print("{back.to_decimal()} {back.to_fixed(places)}")
+  length = x.write_fixed(places, edit space) else return
+  Console.print("{forty.from_decimal(space[..length]) else forty.nan}")
 }
 END
 stet prove

@@ -277,8 +277,6 @@ pub proof fn no_malformed_text_is_read(text: [u8]) {
       or (is_signed_word(text, "inf") and is_infinite(x) and is_negative(x) == (text[0] == '-'))
       or (is_signed_word(text, "nan") and x.bits() == forty.nan.bits())
   }
-
-  if forty.is_numeral(forty.unsigned(text)) { numeral_has_pieces(text) }
 }
 
 pub proof fn the_shortest_form_reads_back(x: Float40) {

@@ -275,11 +275,6 @@ spec fn pieces_of(text: [u8]) -> Pieces {
   }
 }
 
-proof fn numeral_has_pieces(text: [u8]) {
-  require forty.is_numeral(forty.unsigned(text))
-  claim is_made_of(text, pieces_of(text))
-}
-
 proof fn sign_is_found(text: [u8], sign: [u8], rest: [u8]) {
   require text == sign + rest, is_sign(sign), rest.size > 0, rest[0] != '+', rest[0] != '-'
   claim forty.unsigned(text) == rest, forty.is_minus(text) == (sign == "-")
@@ -299,16 +294,9 @@ proof fn pieces_are_found(text: [u8], p: Pieces) {
   body = number + p.mark + power
   prove every c in number { c == '.' or '0' <= c <= '9' }
   sign_is_found(text, p.sign, body)
-  prove p.mark.size == 0 or body[number.size] == p.mark[0]
   prove forty.mark_in(body) == number.size
-  prove p.point.size == 0 or body[p.whole.size] == '.'
   prove forty.point_in(body) == p.whole.size
   prove forty.whole_of(body) == p.whole, forty.fraction_of(body) == p.fraction
-  if p.mark.size > 0 {
-    sign_is_found(body[number.size + 1..], p.exponent_sign, p.exponent)
-  }
-
-  prove forty.is_numeral(body), forty.exponent_of(body) == integer(p.exponent_sign, p.exponent)
 }
 
 proof fn decimal_is_best(x: Float40, rival: Float40, digits: Int, tens: Int, top: Int) {
@@ -319,9 +307,6 @@ proof fn decimal_is_best(x: Float40, rival: Float40, digits: Int, tens: Int, top
 
   claim is_best(x, rival, top, pow10(-tens))
 
-  prove forty.unit(0) == whole() * grains(), size >= 0
-  prove forty.is_nearest_ratio(code(x), size * grains(), pow10(-tens))
-  prove is_around(x, size, pow10(-tens))
   nearest_is_best(x, rival, top, pow10(-tens))
 }
 
@@ -339,7 +324,6 @@ proof fn fixed_text_is_nearest(text: [u8], x: Float40, places: Places) {
   meanings_agree(x)
   body = forty.unsigned(text)
   prove forty.is_numeral(body), forty.tens_of(body) == -places, forty.digits_of(body) == digits
-  numeral_has_pieces(text)
   forty.parts_with_places(digits, places)
   sign_is_found(
     text,

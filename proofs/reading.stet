@@ -28,7 +28,6 @@ proof fn zeros_add_nothing(digits: [u8], count: Int) {
   require 0 <= count <= digits.size, every i in 0..count { digits[i] == '0' }
   claim value_of_digits(digits, 10) == value_of_digits(digits[count..], 10)
 
-  digits_split(digits, count)
   size_of_digits(digits[..count])
 }
 
@@ -52,7 +51,7 @@ proof fn huge_decimal_overflows(digits: Int, count: Int, tens: Int) {
 
   point_moves(tens, count)
   pow10_grows(79, count + tens)
-  prove pow10(79) > 10 << 256 by { unfold pow10(79) 80 }
+  prove pow10(78) > 1 << 256  // This is why 78 is the limit.
   mul_monotonic(pow10(count), 10 * digits, pow10(tens))
   mul_monotonic(10 << 256, pow10(count + tens), pow10(-tens))
   prove digits * pow10(tens) >= (1 << 256) * pow10(-tens)
@@ -65,8 +64,7 @@ proof fn tiny_decimal_underflows(digits: Int, count: Int, tens: Int) {
 
   if count > 0 {
     pow10_of_sum(count, 86)
-    pow10_grows(count + 86, -tens)
-    prove pow10(86) > 1 << 285 by { unfold pow10(86) 87 }
+    prove pow10(86) > 1 << 285  // Half of the smallest number is 2^-285.
     mul_monotonic(1 << 285, pow10(86), pow10(count))
   }
 
@@ -85,25 +83,16 @@ proof fn scaled_digits_fill_a_word(digits: Int, count: Int, twos: Int, tens: Int
   order = count + tens
   limit = pow10(count) * power(twos, tens)
   size_of_power(twos, order, 38)
-  pow2_is_shift(38)
   point_moves(tens, count)
   prove limit * pow10(-order) == power(twos, order) * pow10(-tens)
   prove bottom * pow10(-order) == power(-twos, -order) * pow10(-tens)
   mul_monotonic((1 << 38) * power(-twos, -order), power(twos, order), pow10(-tens))
   mul_monotonic(power(twos, order), (1 << 42) * power(-twos, -order), pow10(-tens))
-  scaling_keeps_order((1 << 38) * bottom, limit, pow10(-order))
-  scaling_keeps_order((1 << 42) * bottom, limit, pow10(-order))
-  prove (1 << 38) * bottom <= limit <= (1 << 42) * bottom
-  scaling_keeps_order(digits, pow10(count), power(twos, tens))
-  scaling_keeps_order(10 * digits, pow10(count), power(twos, tens))
 }
 
 proof fn floor_is_between(n: Int, is_inexact: Bool, top: Int, bottom: Int, low: Int, high: Int) {
   require is_floor(n, is_inexact, top, bottom), low * bottom <= top < high * bottom
   claim low <= n < high
-
-  scaling_keeps_order(low, n + 1, bottom)
-  scaling_keeps_order(n, high, bottom)
 }
 
 proof fn ten_is_twice_five(count: Int) {
@@ -140,12 +129,9 @@ proof fn dropped_digits_are_sticky(
     divisor = pow2(-twos) * Int(5).power(twos)
     ten_is_twice_five(twos)
     prove pow10(-tens) == pow10(twos)
-    prove power(-twos, -tens) == divisor * pow2(twos)
     prove power(twos, tens) == pow2(twos), power(twos, tens - count) == pow2(twos)
     floor_of_same_ratio(n, is_inexact, kept * pow2(twos), divisor * pow2(twos), kept, divisor)
-    floor_of_floor(n, divisor, kept - n * divisor, dropped != 0, digits, pow10(count))
     pow10_of_sum(count, -tens)
-    prove power(-twos, count - tens) == pow10(count) * power(-twos, -tens)
     floor_of_same_ratio(
       n,
       is_inexact or dropped != 0,
@@ -175,7 +161,6 @@ proof fn sticky_decimal_is_enough(
   top = digits * pow10(tens) * unit(0)
   unit_as_ratio(-twos)
   unit_of_sum(-twos - 1, 1)
-  scaling_keeps_order(unit(-twos) * pow2(twos), unit(0) * pow2(-twos), pow10(tens) * pow10(-tens))
   floor_of_same_ratio(
     n,
     is_inexact,

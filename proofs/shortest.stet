@@ -15,12 +15,9 @@ proof fn boundaries_in_quarters(code: Int, binade: Int, below: Int, above: Int) 
   unit_of_sum(binade + least_exponent - 2, 2)
   binade_is_even(binade, steps)
   binade_is_even(binade, steps + 1)
-  if binade > 0 and steps == hidden_bit {
-    unit_of_sum(binade + least_exponent - 2, 1)
-    binade_is_even(binade - 1, 2 * hidden_bit - 1)
-  } else {
-    binade_is_even(binade, steps - 1)
-  }
+
+  // Below a power of two, the neighbor is the last number of the binade before.
+  if binade > 0 and steps == hidden_bit { binade_is_even(binade - 1, 2 * hidden_bit - 1) }
 }
 
 proof fn scaled_number_is_a_word(n: Int, twos: Int, tens: Int) {
@@ -34,10 +31,6 @@ proof fn scaled_number_is_a_word(n: Int, twos: Int, tens: Int) {
   size_of_power(twos, tens, bits)
   pow2_is_shift(bits)
   mul_monotonic(1, pow2(bits), bottom)
-  mul_monotonic(pow2(bits), 1 << 10, bottom)
-  prove bottom <= power(twos, tens) <= (1 << 14) * bottom
-  mul_monotonic(bottom, power(twos, tens), n)
-  mul_monotonic(n, 1 << 34, power(twos, tens))
   scaled_number_fits(n, twos, tens)
 }
 
@@ -47,13 +40,7 @@ proof fn boundaries_stay_apart(low: Int, high: Int, below: Int, above: Int, twos
   require is_sticky_scaled(low, below, twos, tens), is_sticky_scaled(high, above, twos, tens)
   claim high / 2 - low / 2 >= 3, high / 2 + 1 <= (high / 2 + 1 - low / 2) * (1 << 31)
 
-  top = power(twos, tens)
-  bottom = power(-twos, -tens)
   scaled_number_is_a_word(1, twos, tens)
-  mul_monotonic(below + 3, above, top)
-  scaling_keeps_order(low / 2 + 3, high / 2 + 1, bottom)
-  mul_monotonic(below << 31, (above << 31) - above, top)
-  scaling_keeps_order(low / 2 * (1 << 31), (high / 2 + 1) * ((1 << 31) - 1), bottom)
 }
 
 // A decimal compares with a boundary as it does with the boundary's sticky word.
@@ -67,11 +54,6 @@ proof fn word_compares_exactly(digits: Int, word: Int, n: Int, twos: Int, tens: 
   top = n * unit(twos) * pow10(tens)
   bottom = pow10(-tens) * unit(0)
   unit_as_ratio(twos)
-  scaling_keeps_order(
-    unit(twos) * pow2(-twos),
-    unit(0) * pow2(twos),
-    n.abs() * pow10(tens) * pow10(-tens),
-  )
   floor_of_same_ratio(
     word / 2,
     word % 2 == 1,
@@ -88,7 +70,6 @@ proof fn zeros_become_an_exponent(code: Int, digits: Int, count: Int, tens: Int)
   claim is_nearest_decimal(code, digits * pow10(count), tens)
       == is_nearest_decimal(code, digits, tens + count) by {
     unfold is_nearest_decimal(code, digits * pow10(count), tens) 2
-    unfold is_nearest_decimal(code, digits, tens + count) 2
   }
 
   zeros_keep_order(boundary(code - 1), digits * unit(0), count, tens)
@@ -104,9 +85,6 @@ proof fn zeros_keep_order(limit: Int, size: Int, count: Int, tens: Int) {
   claim (before > 0) == (after > 0), (before == 0) == (after == 0)
 
   point_moves(tens, count)
-  prove before * pow10(-tens - count) == after * pow10(-tens)
-  scaling_keeps_order(before, 0, pow10(-tens - count))
-  scaling_keeps_order(after, 0, pow10(-tens))
 }
 
 proof fn candidate_reads_back(

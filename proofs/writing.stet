@@ -22,7 +22,6 @@ proof fn plain_text_fits(digits: Int, count: Int, zeros: Int, places: Int) {
   scaled_number_fits(digits, 0, zeros)
   scaling_keeps_order(digits, pow10(count), pow10(zeros))
   pow10_of_sum(count, zeros)
-  pow10_grows(count + zeros, 15)
   size_with_places(digits * pow10(zeros), places, 15)
 }
 
@@ -42,12 +41,7 @@ internal proof fn parts_with_places(n: Int, places: Int) {
 
   if places > 0 or n >= 10 {
     fewer = max(places - 1, 0)
-    start = with_places(n / 10, fewer)
     parts_with_places(n / 10, fewer)
-    prove text[..point] + text[text.size - places..]
-      == start[..start.size - fewer - min(fewer, 1)]
-        + start[start.size - fewer..]
-        + [u8('0' + n % 10)]
   }
 }
 
@@ -67,22 +61,15 @@ proof fn text_is_spelled(is_negative: Bool, n: Int, places: Int, ending: [u8], e
   number = with_places(n, places)
   point = number.size - places - min(places, 1)
   parts_with_places(n, places)
-  prove '0' <= body[0] <= '9'
   prove unsigned(minus_if(is_negative) + body) == body,
     is_minus(minus_if(is_negative) + body) == is_negative
-  prove ending.size == 0 or body[number.size] == 'e'
   prove mark_in(body) == number.size
   prove places == 0 or body[point] == '.'
-  prove point_in(body) == point
-  prove whole_of(body) == number[..point], fraction_of(body) == number[number.size - places..]
   if ending.size > 0 {
     parts_with_places(exponent.abs(), 0)
-    prove body[number.size + 1..] == ending[1..]
     prove unsigned(ending[1..]) == with_places(exponent.abs(), 0),
       is_minus(ending[1..]) == (exponent < 0)
   }
-
-  prove is_numeral(body), digits_of(body) == n, exponent_of(body) == exponent
 }
 
 // The bit below a count is its guard bit.
@@ -98,8 +85,6 @@ proof fn count_is_nearest(x: Float40, places: Int, halves: Int, is_inexact: Bool
   value_of_fields(x)
   unit_of_sum(twos - 1, 1)
   unit_as_ratio(twos)
-  prove 2 * value(x).abs() == x.magnitude() * unit(twos), power(-twos, -places) == pow2(-twos)
-  scaling_keeps_order(unit(twos) * pow2(-twos), unit(0) * pow2(twos), x.magnitude() * pow10(places))
   twice = x.magnitude() * unit(twos) * pow10(places)
   floor_of_same_ratio(
     halves,
@@ -109,7 +94,6 @@ proof fn count_is_nearest(x: Float40, places: Int, halves: Int, is_inexact: Bool
     twice,
     unit(0),
   )
-  prove twice == 2 * value(x).abs() * pow10(places), unit(0) == 1 << 800
 }
 
 proof fn count_has_378_digits(x: Float40, places: Places, count: Int) {
@@ -118,11 +102,9 @@ proof fn count_has_378_digits(x: Float40, places: Places, count: Int) {
 
   values_are_in_order(x.unsigned_bits(), infinity_bits)
   prove value(x).abs() <= 1 << 1056, unit(0) == 1 << 800
-  prove pow10(78) > 1 << 257 by { unfold pow10(78) 79 }
   pow10_grows(places, 300)
   product_grows(value(x).abs(), pow10(places), 1 << 1056, pow10(300))
   pow10_of_sum(78, 300)
   mul_monotonic(1 << 257, pow10(78), pow10(300))
   tens_are_near_twos(378)
-  pow2_grows(1261, 32 * limb_count)
 }

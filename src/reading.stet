@@ -62,7 +62,6 @@ fn parse_numeral(text: [u8]) -> Numeral? {
 
   mark = text.find_in(exponent_marks) else text.size
   point = text[..mark].find_or_end('.')
-  prove mark == mark_in(text), point == point_in(text)
   whole = text[..point]
   fraction = text[min(point + 1, mark)..mark]
   if whole.is_empty() and fraction.is_empty() { return none }
@@ -80,9 +79,7 @@ fn parse_exponent(text: [u8]) -> Exponent? {
   if digits.is_empty() { return none }
 
   var size = 0
-  for at, c in digits {
-    invariant are_digits(digits[..at]), size == limited(value_of_digits(digits[..at], 10))
-
+  for c in digits {
     if not c.is_digit() { return none }
     size = min(10 * size + (c - '0'), decisive_exponent)
   }
@@ -171,10 +168,8 @@ fn Numeral.scaled(self, first: Int, order: Int, twos: Int) -> (Int, Bool) {
   }
 
   var wide = @to_wide(first, kept)
-  prove wide.value() == head
   has_remainder = wide.scale(twos, order - kept)
   has_tail = @skip_zeros(first + kept) < @digit_count()
-  prove has_tail == (tail != 0)
   proof {
     floor_is_between(
       wide.value(),

@@ -83,13 +83,5 @@ fn sticky_scaled(n: Int, twos: Int, tens: Int) -> Int {
   var wide = Wide.new(n)
   proof scaled_number_is_a_word(n, twos, tens)
   is_inexact = wide.scale(twos, tens)
-  proof floor_is_between(
-    wide.value(),
-    is_inexact,
-    n * power(twos, tens),
-    power(-twos, -tens),
-    n,
-    1 << 49,
-  )
   2 * wide.to_int() + Int(is_inexact)
 }

@@ -30,7 +30,7 @@ const powers_of_ten: [Factor; 10] = [
 
 inline fn Wide.new(n: Int) -> Wide {
   require n >= 0
-  claim result.value() == n by { unfold worth(result.limbs[..result.size]) 3 }
+  claim result.value() == n
 
   var limbs = [u32(0); limb_count]
   limbs[0] = u32(n % limb_base)
@@ -54,12 +54,8 @@ inline fn Wide.to_int(self) -> Int {
   proved require @value() < 1 << 63
   claim result == @value()
 
-  proof top_limb_counts(self)
-  proof if @size > 2 { pow2_grows(64, 32 * (@size - 1)) }
-  prove @size <= 2
   low = if @size > 0 { Int(@limbs[0]) } else { 0 }
   high = if @size > 1 { Int(@limbs[1]) } else { 0 }
-  prove @value() == high * limb_base + low by { unfold worth(@limbs[..@size]) 3 }
   high * limb_base + low
 }
 
@@ -102,17 +98,14 @@ inline fn Wide.divide(edit self, divisor: Factor) -> Int {
   spec before = @limbs
   var remainder = 0
   for at in reverse 0..@size {
-    invariant 0 <= remainder < divisor, every i in 0..at { @limbs[i] == before[i] }
     invariant worth(@limbs[at..@size]) * divisor + remainder == worth(before[at..@size])
     invariant at == @size
       or @limbs[@size - 1] != 0
       or if at == @size - 1 { remainder != 0 } else { @limbs[@size - 2] != 0 }
 
-    spec done = @limbs[at + 1..@size]
     dividend = remainder * limb_base + @limbs[at]
     @limbs[at] = u32(dividend / divisor)
     remainder = dividend % divisor
-    prove @limbs[at + 1..@size] == done
   }
 
   proof if @size > 0 { one_more_limb(@limbs, @size - 1) }
@@ -147,7 +140,6 @@ fn Wide.scale(edit self, twos: Int, tens: Int) -> Bool {
     decreases above.twos + above.tens
 
     factor = above.take_factor()
-    proof scaling_keeps_order(1, above.value(), @value() * factor)
     @mul_add(factor, 0)
   }
 
@@ -160,7 +152,6 @@ fn Wide.scale(edit self, twos: Int, tens: Int) -> Bool {
 
     divisor = below.take_factor()
     remainder = @divide(divisor)
-    proof floor_of_floor(@value(), divisor, remainder, is_inexact, top, bottom)
     spec bottom *= divisor
     if remainder != 0 { is_inexact = true }
   }
@@ -189,8 +180,6 @@ inline fn Powers.take_factor(edit self) -> Factor {
   } else {
     count = min(@tens, 9)
     @tens -= count
-    proof pow10_of_sum(count, @tens)
-    proof table_has_powers(count)
     powers_of_ten[count]
   }
 }

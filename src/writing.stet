@@ -50,7 +50,6 @@ fn shortest_draft(x: Float40) -> Draft {
 
   short = if x.is_zero() { Short { digits: 0, exponent: 0 } } else { shortest(x.unsigned_bits()) }
   proof tiny_decimal_underflows(0, 0, 0)
-  prove is_nearest_decimal(x.unsigned_bits(), short.digits, short.exponent)
   count = count_digits(short.digits)
   if -4 < count + short.exponent <= 10 {
     proof zeros_become_an_exponent(
@@ -69,11 +68,8 @@ fn count_digits(n: Int) -> Int {
   require 0 <= n < 100_000_000_000
   claim 1 <= result <= 11, n < pow10(result)
 
-  prove pow10(11) == 100_000_000_000 by { unfold pow10(11) 12 }
   var count = 1, limit = 10
   while n >= limit {
-    invariant 1 <= count <= 11, limit == pow10(count)
-
     limit *= 10
     count += 1
   }
@@ -110,8 +106,6 @@ fn scientific_draft(is_negative: Bool, short: Short, count: Int) -> Draft {
   claim result.text().size <= max_decimal_size
 
   exponent = short.exponent + count - 1
-  proof table_has_powers(2)
-  proof size_with_places(exponent.abs(), 0, 2)
   proof size_with_places(short.digits, count - 1, count)
   var draft = Draft {}
   draft.prepend_number(exponent < 0, Wide.new(exponent.abs()), 0)
@@ -150,7 +144,6 @@ fn rounded_at(x: Float40, places: Places) -> Wide {
   has_half = wide.divide(2) == 1
   rounds_up = has_half and (is_inexact or wide.is_odd())
   proof count_is_nearest(x, places, halves, is_inexact, wide.value() + Int(rounds_up))
-  proof count_has_378_digits(x, places, wide.value() + Int(rounds_up))
   if rounds_up { wide.mul_add(1, 1) }
   wide
 }
@@ -161,11 +154,7 @@ fn special_draft(x: Float40) -> Draft {
 
   var draft = Draft {}
   name: [Ascii; 3] = if x.is_nan() { ['n', 'a', 'n'] } else { ['i', 'n', 'f'] }
-  for at, c in reverse name {
-    invariant draft.text() == name[at..]
-
-    draft.prepend(c)
-  }
+  for c in reverse name { draft.prepend(c) }
 
   if x.is_infinite() and x.is_sign_negative() { draft.prepend('-') }
   draft

@@ -1,6 +1,6 @@
 # forty
 
-Floating point in 40 bits, built from integer operations alone. It has the four basic operations, square root, fused multiply-add, comparison and integer conversion. Each answer is the exact one rounded once, with ties to even. Nothing but printing allocates.
+Floating point in 40 bits, built from integer operations alone. It has the four basic operations, square root, fused multiply-add, comparison, and conversion to and from integers and decimal. Each answer is the exact one rounded once, with ties to even. Nothing allocates unless it returns a `Text`.
 
 Add it to a program with `stet add PATH/TO/THIS/FOLDER survey/forty`, and then:
 
@@ -26,6 +26,7 @@ fn main() {
 | Evaluate a polynomial | `Polynomial.new(leading, [the, other, coefficients])`, highest power first, and then `at(x)`, or `at_each` for an array of a few. That's exactly a `mul_add` for each coefficient. It's quickest as a `const`, for a positive x at which each coefficient outweighs the terms before it |
 | Compare | `a.compare(b)`, which may be `:unordered`, or `is_equal`, `is_less` and `is_at_most`. There's no `==` |
 | Get an Int | `to_int()` drops the fraction, and `round_to_int()` takes ties to even. Both give none for a NaN or an answer that doesn't fit |
+| Read or write decimal | `from_decimal(text)`, `a.to_decimal()` and `a.to_fixed(places)`, or `write_decimal` and `write_fixed` with no heap |
 | Look at one | `is_zero`, `is_subnormal`, `is_finite`, `is_infinite`, `is_nan`, `is_sign_negative` and `bits`. `"{a}"` prints it exactly, in hexadecimal |
 
 ## The format
@@ -34,6 +35,33 @@ There's a sign bit, 9 bits of exponent with a bias of 255, and 30 bits of fracti
 In memory a `Float40` takes 8 bytes, since it's held already taken apart. `bits()` gives the 40 bits to store. `from_bits` takes a `Bits`, which is a u64 under 2^40. Passing it a wider number panics in the caller, so check one from outside with `forty.Bits.of(n)`.
 
 Zeros, infinities and NaNs behave as in IEEE 754. An overflow gives an infinity, and so does 1/0. An invalid operation, such as 0/0 or the root of -1, gives a NaN. There are no exception flags, traps or other rounding modes.
+
+## Decimal
+```stet
+import survey/forty
+
+fn main() {
+  east = forty.from_decimal("3204.117") else return
+  Console.print(east.to_decimal())  // 3204.117
+  Console.print(east.to_fixed(2))  // 3204.12
+
+  // The same with no heap.
+  var space = [u8(0); forty.max_decimal_size]
+  size = east.write_decimal(edit space) else return
+  back = forty.from_decimal(space[..size]) else return
+  Console.print("{size} {back.bits() == east.bits()}")  // 8 true
+}
+```
+
+**Millimeters need a local origin.** At a northing of 5,400 km, one step of the format is 3.9 mm, so `5400000.123` is read and then written to 3 places as `5400000.121`. Take the origin off before a coordinate becomes a `Float40`, since the millimeters are lost as it's read.
+
+- **`from_decimal`** takes text or bytes: an optional sign, digits with at most one point, and an optional exponent, as in `-12.5`, `.5`, `5.` or `1E+3`. It also reads `inf` and `nan`, in any case and with an optional sign. It gives none for anything else, even a space at either end. Every digit counts, at any length.
+- **`to_decimal()`** is for saving a number. It has the fewest digits that read back with the same bits, and is the nearest such. It's plain from `0.0001` to under 10^10, and otherwise like `1e-5` or `1.099511628e12`. Zeros are `0` and `-0`.
+- **`to_fixed(places)`** rounds the exact value once at that place, with ties to even. It has no exponent, and no minus sign if all of its digits are zeros. A `Places` is an Int from 0 to 300. Passing another count panics in the caller, so check one from outside with `forty.Places.of(n)`.
+
+Both forms write `inf`, `-inf`, and `nan` for every NaN.
+
+`write_decimal(edit space)` and `write_fixed(places, edit space)` put the same texts at the start of your bytes, return the length, and leave the rest alone. If the text doesn't fit, they give none and change nothing. **17 bytes (`max_decimal_size`) are always enough for the shortest form, and 380 (`max_fixed_size`) for fixed places.**
 
 ## The theodolite
     stet build demo/main.stet -o tmp/demo && tmp/demo
@@ -72,16 +100,22 @@ On one core of a 2 GHz Xeon, the theodolite fixes a landmark and checks its thre
 
 Each operation has a quick path for normal answers, and falls back on general code that takes 10 to 30 ns. So it's slower on subnormals, infinities and NaNs. `tmp/bench arithmetic tiny` shows that, and `alike`, `whole` and `anything` time other kinds of operand.
 
+On the same numbers, `from_decimal` takes about 110 ns, `write_decimal` 190 ns, and `write_fixed` 80 ns for 3 places. They're slower on very large or very small numbers, where the shortest form takes up to about 1.2 µs, as `tmp/bench decimal tiny` shows. A text of a million characters is read in under 3 ms.
+
 ## What's proved
-These hold for every input, through the quick paths and the general code alike. The laws are in proved.stet, each operation's exact answer is in src/answers.stet, and the reasons are in proofs/.
+These hold for every input, through the quick paths and the general code alike. The laws are in proved.stet, each operation's exact answer is in src/answers.stet, what a text means is in src/numerals.stet, and the reasons are in proofs/.
 - **Correct rounding.** On finite operands, `add`, `sub`, `mul`, `div`, `mul_add`, `sqrt` and `from_int` give the number that's nearest to the exact answer, and the even one in a tie. That includes subnormals, and terms that nearly cancel. An answer that rounds to zero keeps its sign, and terms that cancel exactly give +0 unless both are -0.
 - Subtracting two finite numbers gives zero only if they're equal.
 - Numbers compare by their true values, and a NaN is unordered.
 - **Overflow and invalid operations.** On finite operands, the answer is an infinity just when the exact one is half a step or more past `largest`, or a number other than zero is divided by zero. It's a NaN just when an operand is a NaN or the operation is invalid. An infinite operand never gives a finite answer, unless it's the divisor.
 - `to_int` and `round_to_int` give the right integer, and give none just for a NaN, an infinity or a number that doesn't fit an Int.
+- **Reading.** Every well-formed text of digits, however long, is read as the nearest number to its exact value, and the even one in a tie. It keeps its sign, and overflows just where arithmetic does. Nothing else is accepted but `inf` and `nan`.
+- **The shortest form reads back** with the very same bits, or as the usual NaN if the number was a NaN.
+- **Fixed places** give the exact value rounded once, with ties to even. The text has just that many places, no exponent, and a minus sign just when what's written is below zero.
+- `write_decimal` and `write_fixed` give the same texts as `to_decimal` and `to_fixed`, and change no other byte. They refuse just when the text doesn't fit, which it always does in 17 or 380 bytes.
 - **Polynomials** give exactly what a `mul_add` for each coefficient does.
 - `bits()` gives back exactly what `from_bits` was given. `is_zero`, `is_nan` and the like go by those bits, and `neg` and `abs` change only the sign. The constants have the values that their names say.
-- **Nothing in the package panics.** It says `must not panic`, and a program that uses it can too. Everything but printing always finishes, and the compiler checks that it doesn't allocate.
+- **Nothing in the package panics.** It says `must not panic`, and a program that uses it can too. Everything that doesn't return a `Text` always finishes, and the compiler checks that it doesn't allocate.
 - Given two sightings or more, the theodolite doesn't panic or allocate either.
 - `locate` only says that bearings are parallel or diverging if `triangulate` refuses every pair, with its flatter sight first. It always says `out_of_range` if a station's coordinate is infinite or a NaN.
 
@@ -90,7 +124,9 @@ The proofs stop in two places:
 - The square root's proof starts from a bound on the error of each cubic in its table. That bound is worked out and checked each time the package is built, and the build fails if it's too large.
 
 ## What's only tested
-- **Printing,** apart from that it doesn't panic. Numbers of every exponent are read back from their text.
+- **Hexadecimal printing,** apart from that it doesn't panic. Numbers of every exponent are read back from their text.
+- **That the shortest form has the fewest digits, is the nearest such, and is laid out as above.** It's compared with a slow model that tries each length in turn (tests/exact_decimal.stet), at both ends of every exponent and on 100,000 hard numbers.
+- **That reading takes time in proportion to the length,** by timing texts of up to twenty million characters.
 - **That no hardware float is used,** by a search of the source.
 - **The theodolite's answers.** As it runs, it checks that two bearings meet, with a margin for its own rounding, and that the fix is finite. Its refusals are compared with 64-bit geometry on two million pairs of bearings, most of which only just meet or only just don't. Their baselines run in every direction, and are from a subnormal to 2^100 m long. Two million more such pairs, at any elevation, have the position and range of each fix compared. The errors above are measured again by each full run of the tests.
 - **That no sight line misses a fix by more than the allowance.** `locate` checks that on every call, in 40 bits. Its choice of pair, its fix and its reason for refusing are compared with a plain model, which measures the misses in 64 bits, on two million sets of two to six sightings. Those surveys are from a subnormal to 2^130 m across, and many have a blunder or a miss that's near the allowance.
@@ -98,6 +134,7 @@ The proofs stop in two places:
 
 The proofs are about the source, so the built code is tested too:
 - Arithmetic and conversions are compared with a slow model on very wide integers (tests/exact.stet). The arithmetic gets every combination of 40 edge cases, and 1.2 million random ones that favor ties, cancellation, subnormals and overflow. The processor's own floats give a second opinion on signs, infinities and NaNs.
+- Reading and fixed places are each compared with the slow model on 100,000 cases, many of them at or next to a tie. So is every text of up to five characters from a small alphabet.
 - Each operation is compared with its untuned version on 20 million hard cases.
 - Ten million random polynomials, of degrees 1, 2, 3, 4, 6 and 12, are compared with a `mul_add` for each coefficient.
 - The square root of each of the 2^31 significands from 1 up to 4 is checked by squaring.

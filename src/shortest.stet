@@ -30,8 +30,9 @@ fn shortest(code: Int) -> Short {
   // The number itself, with a guard bit and a sticky bit.
   var word = sticky_scaled(2 * middle, twos, tens)
 
-  // Drop a digit for as long as one of the candidates ends in 0.
-  while (least + 9) / 10 <= most / 10 {
+  // Drop a digit for as long as one of the candidates ends in 0. The second test implies the
+  // first, which lets a caller's `stet add` see that the loop ends without proving any claims.
+  while most >= 10 and (least + 9) / 10 <= most / 10 {
     invariant 0 < least <= most < 1 << 49, most < (most - least + 3) * (1 << 31)
     invariant low + code % 2 <= 2 * least * pow10(dropped),
       2 * most * pow10(dropped) <= high - code % 2

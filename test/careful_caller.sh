@@ -1,6 +1,6 @@
 #!/bin/sh
-# A program that says `must not panic` can add the package with no warning of panics, and use all of
-# its arithmetic, its decimal texts, and polynomials of sizes that nothing here has.
+# A program that says `must not panic` can add the package with no warning of panics or hangs, and use
+# all of its arithmetic, its decimal texts, and polynomials of sizes that nothing here has.
 # That's proved afresh in the caller, where a guard can fail even though proved.stet passes.
 # It can also prove Horner's rule at a size of its own, which takes a claim like the one below.
 set -e
@@ -11,7 +11,7 @@ trap 'rm -rf "$caller"' EXIT
 cd "$caller"
 stet new . tool empty
 stet add "$package" survey/forty > added.txt 2>&1 || { cat added.txt; exit 1; }
-if grep -i -E 'panic|unproved' added.txt; then exit 1; fi
+if grep -i -E 'panic|unproved|terminate' added.txt; then exit 1; fi
 rm -f src/*.tests
 cat > src/main.stet <<'END'
 must not panic

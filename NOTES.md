@@ -7,7 +7,7 @@ None. SPEC.md leaves the format, the special values and the survey to the builde
 1. Every answer I get is the exact answer rounded once, with ties to even. That includes tiny answers, and a fused multiply-add whose terms nearly cancel.
 2. If I subtract two different finite numbers, I never get zero.
 3. Numbers compare by their true values.
-4. An invalid or oversized result never passes for an ordinary number, even when I convert it to an integer.
+4. An invalid or oversized result never passes for an ordinary number, even when I convert it to an integer or a count.
 5. Whatever bits I give it, the arithmetic needs only integer instructions, and never allocates, crashes or hangs.
 6. The theodolite never gives me a position from bearings that don't meet, and the errors that it reports are measured.
 7. A prepared polynomial gives me exactly what Horner's rule does, with one fused multiply-add for each coefficient.
@@ -17,6 +17,9 @@ None. SPEC.md leaves the format, the special values and the survey to the builde
 11. What I read, or write to fixed places, is the exact value rounded once, however long the text is.
 12. A malformed text never passes for a number.
 13. Reading, and writing into my own space, need only integer instructions, and never allocate, crash or hang. A write changes just the bytes of its text, and none if that doesn't fit.
+14. What I get from a count, or as a count, is the exact quotient or product rounded once, however large the count and the scale are. Both conversions need only integer instructions, and never allocate, crash or hang.
+15. With a scale of 1, I get just what converting from an integer, or rounding to one, gives.
+16. A count of up to 100 million, of either sign, comes back unchanged when I turn it into a number and back at the same scale.
 
 ## Other rules
 - A NaN that arithmetic returns is always the constant `nan`, so payloads aren't passed on. `from_bits` keeps any NaN's bits, and `neg` and `abs` change only its sign.

@@ -20,6 +20,7 @@ part src/comparison
 part src/rounding
 part src/words
 part src/integers
+part src/counts
 part src/arithmetic
 part src/general
 part src/roots

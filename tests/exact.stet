@@ -63,6 +63,11 @@ pub fn to_int(x: Int, rounding: Round) -> Int? {
   whole.to_int()
 }
 
+pub fn from_count(count: Int, scale: Int) -> Int {
+  halves = Integer.from_int(count).magnitude.shl(285)
+  nearest(count < 0, candidate => halves.compare(candidate.mul(Nat.from_u64(u64(scale)))))
+}
+
 pub fn add(a: Int, b: Int) -> Int {
   if is_nan(a) or is_nan(b) { return nan }
   if is_infinite(a) and is_infinite(b) and a != b { return nan }

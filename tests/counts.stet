@@ -1,5 +1,4 @@
-// Conversions of counts that are likely to be hard, done both by the package and by the exact
-// model.
+// Hard conversions to and from counts, done both by the package and by the exact model.
 
 import forty { Scale }
 import random { Rng }
@@ -26,6 +25,13 @@ pub fn wrong_number(count: Int, scale: Scale) -> Text? {
   "{count} at a scale of {scale} gave {actual.hex(10)}, and not {expected.hex(10)}"
 }
 
+// Describes the number if the package turns it into the wrong count.
+pub fn wrong_count(bits: Int, scale: Scale) -> Text? {
+  actual = forty.from_bits(u64(bits)).round_to_count(scale)
+  if actual == exact.round_to_count(bits, scale) { return none }
+  "{bits.hex(10)} at a scale of {scale} gave the wrong count"
+}
+
 // A scale of any length. It often ends in zeros, without which few answers are ties.
 pub fn hard_scale(edit rng: Rng) -> Scale {
   width = rng.between(1, 63)
@@ -42,4 +48,18 @@ pub fn hard_count(edit rng: Rng, scale: Scale) -> Int {
   least_shift = max(33 - scale.leading_zeros(), 0)
   count = Int((i128(tie) * scale) >> (least_shift + rng.below(2) * rng.below(32)))
   (count + rng.between(-1, 1)) * (2 * rng.below(2) - 1)
+}
+
+// An encoding whose count at this scale is often at or next to a tie, or only just fits.
+pub fn hard_number(edit rng: Rng, scale: Scale) -> Int {
+  sign = 2 * rng.below(2) - 1
+  match rng.below(4) {
+    0 => samples.number(edit rng)
+    1 => samples.with_exponent(edit rng, 255 - scale.bit_width() + rng.between(-3, 66))
+    2 => exact.from_count(sign * Int.max_value(), scale) + rng.between(-1, 1)
+    else => {
+      odd = 2 * rng.below(1 << rng.between(0, 30)) + 1
+      exact.from_count(sign * odd, 1 << scale.trailing_zeros()) - (1 << 30) + rng.between(-1, 1)
+    }
+  }
 }

@@ -1,5 +1,3 @@
-import random
-
 fn decimal(count: Int, scale: Scale) -> Text { forty.from_count(count, scale).to_decimal() }
 
 test decimal {
@@ -47,4 +45,73 @@ test "hard counts give the exact model's numbers" (seed: Int) {
   var rng = random.new(seed)
   scale = hard_scale(edit rng)
   for count in [seed, hard_count(edit rng, scale)] { expect wrong_number(count, scale) is none }
+}
+
+fn count_of(text: Str, scale: Scale) -> Int? {
+  (forty.from_decimal(text) else panic("it's well formed")).round_to_count(scale)
+}
+
+test count_of {
+  "34.29352778", 36_000     => 1_234_567
+  "-9999.9999", 10_000      => -99_999_999
+  "3204.117", 1000          => 3_204_117
+  "3204.117", 100           => 320_412
+  "3204.117", 1             => 3204
+  "90", 36_000              => 3_240_000
+  "0.125", 100              => 12
+  "0.375", 100              => 38
+  "-2.5", 1                 => -2
+  "-0.0004", 1000           => 0
+  "-0", 1000                => 0
+  "3e-86", 1000             => 0
+  "inf", 1000               => none
+  "-inf", 1000              => none
+  "nan", 1000               => none
+  "1e17", 1000              => none
+  "1e19", 1                 => none
+  "-9223372036854775808", 1 => Int.min_value()
+}
+
+test "a count keeps bits that a number couldn't hold" {
+  expect count_of("1", Int.max_value()) == Int.max_value()
+  expect count_of("5400000.125", 1000) == 5_400_000_125
+}
+
+test "it's the rounded count that has to fit" {
+  // 3 * 0x5555_5555_5555_5555 is 2^64 - 1, and 274,177 * 67,280,421,310,721 is 2^64 + 1.
+  expect count_of("1.5", 0x5555_5555_5555_5555) is none
+  expect count_of("-1.5", 0x5555_5555_5555_5555) == Int.min_value()
+  expect count_of("-137088.5", 67_280_421_310_721) == Int.min_value()
+  expect count_of("-137088.5", 67_280_421_310_722) is none
+}
+
+test "at a scale of 1, a number is rounded as it is to an integer" (seed: Int) {
+  var rng = random.new(seed)
+  for bits in samples.edges + [hard_number(edit rng, 1)] {
+    x = forty.from_bits(u64(bits))
+    expect x.round_to_count(1) == x.round_to_int()
+  }
+}
+
+test "edge cases give the exact model's counts" {
+  for scale in edge_scales {
+    for bits in samples.edges { expect wrong_count(bits, scale) is none }
+  }
+}
+
+test "hard numbers give the exact model's counts" (seed: Int) {
+  var rng = random.new(seed)
+  scale = hard_scale(edit rng)
+  for _ in 0..10 {
+    expect wrong_count(hard_number(edit rng, scale), scale) is none
+  }
+}
+
+test "a count of up to 100 million comes back unchanged" (seed: Int) {
+  var rng = random.new(seed)
+  for scale in edge_scales + [hard_scale(edit rng)] {
+    for count in [-100_000_000, 100_000_000, rng.between(-100_000_000, 100_000_000)] {
+      expect forty.from_count(count, scale).round_to_count(scale) == count
+    }
+  }
 }

@@ -68,6 +68,15 @@ pub fn from_count(count: Int, scale: Int) -> Int {
   nearest(count < 0, candidate => halves.compare(candidate.mul(Nat.from_u64(u64(scale)))))
 }
 
+pub fn round_to_count(x: Int, scale: Int) -> Int? {
+  if x % sign_weight >= infinity { return none }
+  product = signed_units(x).mul(Integer.from_int(scale))
+  count =
+    product.div_rounded(Integer.from_int(1).shl(284), :half_even) else panic("2^284 isn't zero")
+
+  count.to_int()
+}
+
 pub fn add(a: Int, b: Int) -> Int {
   if is_nan(a) or is_nan(b) { return nan }
   if is_infinite(a) and is_infinite(b) and a != b { return nan }

@@ -3,7 +3,7 @@
 import forty { Float40 }
 import random
 import ./operands { Spread }
-import ./stopwatch { mixed, passes }
+import ./stopwatch { mixed, time_each }
 
 const count = 10_000
 
@@ -11,25 +11,22 @@ pub fn run(spread: Spread) {
   var rng = random.new(40)
   numbers = operands.numbers(edit rng, spread)
   texts = numbers[..count].map(x => x.to_decimal())
-  time_each("from_decimal", i => forty.from_decimal(texts[i])?.bits() else panic("it reads back"))
+  time_each(
+    "from_decimal",
+    count,
+    i => forty.from_decimal(texts[i])?.bits() else panic("it reads back"),
+  )
 
   var space = [u8(0); forty.max_fixed_size]
-  time_each("write_decimal", i => digest(numbers[i].write_decimal(edit space), space))
-  time_each("write_fixed, 3 places", i => digest(numbers[i].write_fixed(3, edit space), space))
+  time_each("write_decimal", count, i => digest(numbers[i].write_decimal(edit space), space))
+  time_each(
+    "write_fixed, 3 places",
+    count,
+    i => digest(numbers[i].write_fixed(3, edit space), space),
+  )
 }
 
 fn digest(written: Size?, space: [u8]) -> u64 {
   size = written else panic("the space is always enough")
   mixed(u64(size), space[size - 1])
-}
-
-fn time_each(name: Str, convert: fn(Int) -> u64) {
-  var checksum: u64 = 0, times = List<Duration>()
-  for _ in 0..passes {
-    start = Clock.monotonic()
-    for i in 0..count { checksum = mixed(checksum, convert(i)) }
-    times.push(Clock.monotonic() - start)
-  }
-
-  stopwatch.report(name, count, times, checksum)
 }

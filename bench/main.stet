@@ -1,13 +1,14 @@
-// Times the package as an ordinary caller uses it, on three jobs: a survey, a mix of arithmetic,
-// and conversion to and from decimal.
+// Times the package as an ordinary caller uses it, on four jobs: a survey, a mix of arithmetic,
+// conversion to and from decimal, and conversion to and from counts.
 
 import ./arithmetic
 import ./conversions
+import ./counts
 import ./landmarks
 import ./operands { Spread }
 
-const usage =
-  "usage: bench [survey | (arithmetic | decimal) [ordinary | alike | whole | tiny | anything]]"
+const usage = "usage: bench [survey | (arithmetic | decimal | counts) [SPREAD]]"
+const spreads = "SPREAD is ordinary, alike, whole, tiny or anything"
 
 fn main() -> u8 {
   match Env.args() {
@@ -15,14 +16,18 @@ fn main() -> u8 {
       landmarks.run()
       arithmetic.run(:ordinary)
       conversions.run(:ordinary)
+      counts.run(:ordinary)
     }
     ["survey"] => landmarks.run()
     ["arithmetic"] => arithmetic.run(:ordinary)
     ["arithmetic", name] if Spread.from_name(name) is some(spread) => arithmetic.run(spread)
     ["decimal"] => conversions.run(:ordinary)
     ["decimal", name] if Spread.from_name(name) is some(spread) => conversions.run(spread)
+    ["counts"] => counts.run(:ordinary)
+    ["counts", name] if Spread.from_name(name) is some(spread) => counts.run(spread)
     else => {
       Log.line(usage)
+      Log.line(spreads)
       return 2
     }
   }

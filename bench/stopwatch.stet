@@ -2,6 +2,18 @@
 
 pub const passes = 100
 
+// Times a conversion of each item, and reports it.
+pub fn time_each(name: Str, item_count: Int, convert: fn(Int) -> u64) {
+  var checksum: u64 = 0, times = List<Duration>()
+  for _ in 0..passes {
+    start = Clock.monotonic()
+    for i in 0..item_count { checksum = mixed(checksum, convert(i)) }
+    times.push(Clock.monotonic() - start)
+  }
+
+  report(name, item_count, times, checksum)
+}
+
 // Prints the time for each item, on average and in the quickest pass, which a busy machine disturbs
 // least. The checksum of the answers shows that two builds agree.
 pub fn report(name: Str, item_count: Int, times: [Duration], checksum: u64) {

@@ -38,6 +38,7 @@ part proofs/words
 part proofs/quotients
 part proofs/roots
 part proofs/integers
+part proofs/counts
 part proofs/polynomial
 part proofs/wide
 part proofs/reading

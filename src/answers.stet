@@ -66,6 +66,18 @@ spec fn is_nearest_integer(n: Int, x: Float40) -> Bool {
   miss < unit(0) or (miss == unit(0) and n % 2 == 0)
 }
 
+// Whether count * step is the nearest multiple of a step, with ties to even.
+spec fn is_nearest_multiple(count: Int, step: Int, exact: Int) -> Bool {
+  miss = 2 * (exact - count * step).abs()
+  miss < step or (miss == step and count % 2 == 0)
+}
+
+// It's the rounded count that has to fit. A tie at either end goes to 2^63 or -2^63, which are
+// even.
+spec fn has_a_count(x: Float40, scale: Int) -> Bool {
+  x.is_finite() and -((1 << 64) + 1) * unit(0) <= 2 * value(x) * scale < ((1 << 64) - 1) * unit(0)
+}
+
 // The division takes it from square grains back to grains, and loses nothing.
 internal spec fn product_value(a: Float40, b: Float40) -> Int {
   opaque

@@ -8,6 +8,9 @@ pub type Scale = Int where it >= 1
 
 // The nearest number to count / scale, with ties to even. A count of 0 gives +0.
 pub fn from_count(count: Int, scale: Scale) -> Float40 {
+  claim is_nearest_ratio(result.unsigned_bits(), count.abs() * unit(0), scale)
+  claim result.is_sign_negative() == (count < 0)
+
   if count == 0 { return zero }
 
   // As in `general_div`, the quotient has 33 or 34 bits, and the remainder gives the sticky bit.
@@ -16,23 +19,36 @@ pub fn from_count(count: Int, scale: Scale) -> Float40 {
   dividend = i128(top.significand) << 33
   quotient = dividend / bottom.significand
   is_inexact = dividend % bottom.significand != 0
-  round(count < 0, u64(2 * quotient) + u64(is_inexact), top.exponent - bottom.exponent - 34)
+  word = u64(2 * quotient) + u64(is_inexact)
+  answer = round(count < 0, word, top.exponent - bottom.exponent - 34)
+  proof count_quotient_is_right(answer, count, scale, -top.exponent, -bottom.exponent)
+  answer
 }
 
 // The nearest whole count to self * scale, with ties to even. It's none for an infinity or a NaN,
 // or if that count doesn't fit an Int.
 pub fn Float40.round_to_count(self, scale: Scale) -> Int? {
+  claim (result is not none) == has_a_count(self, scale)
+  claim if result is some(count) { is_nearest_multiple(count, unit(0), value(self) * scale) }
+
   // The product has 31 to 94 bits. So no count fits if it's shifted left more than 33 places, and
   // it's under a half once it's shifted right 95.
   product = i128(@significand) * scale
   shift = Int(@binade) - unit_binade
-  if shift > 33 { return none }
-  Int.of(if shift >= 0 { product << shift } else { shift_to_even(product, min(-shift, 95)) })
+  if shift >= 0 {
+    proof large_product_is_whole(self, scale)
+    return if shift <= 33 { Int.of(product << shift) } else { none }
+  }
+
+  count = shift_to_even(product, min(-shift, 95))
+  proof small_product_is_rounded(self, scale, count)
+  Int.of(count)
 }
 
 // Shifts right, and rounds to the nearest, with ties to even.
 inline fn shift_to_even(product: i128, distance: Int) -> i128 {
   require 1 <= distance <= 95, -(1 << 94) < product < 1 << 94
+  claim is_nearest_multiple(result, 1 << distance, product)
 
   half = i128(1) << (distance - 1)
   (product + half - 1 + ((product >> distance) & 1)) >> distance

@@ -1,6 +1,6 @@
 #!/bin/sh
 # A program that says `must not panic` can add the package with no warning of panics or hangs, and use
-# all of its arithmetic, its decimal texts, and polynomials of sizes that nothing here has.
+# all of its arithmetic, its counts, its decimal texts, and polynomials of sizes that nothing here has.
 # That's proved afresh in the caller, where a guard can fail even though proved.stet passes.
 # It can also prove Horner's rule at a size of its own, which takes a claim like the one below.
 set -e
@@ -37,6 +37,10 @@ fn main() {
   [first, _, _, _, last] = Polynomial.new(a, [b; 11]).at_each([x; 5])
   Console.print("{first} {last} {Polynomial.new(b, [a; 24]).at(x)}")
   Console.print("{Polynomial.new(b, [a; 9]).at(x)}")
+
+  scale = forty.Scale.of(Env.args().size) else return
+  count = x.round_to_count(scale) else return
+  Console.print("{forty.from_count(count, scale)} {forty.from_count(count, 1000)}")
 
   places = forty.Places.of(Env.args().size) else return
   var space = [u8(0); 20]

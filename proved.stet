@@ -1,6 +1,6 @@
 // The package's laws. This file is only here for its proofs, and users can't import it.
 
-import ./forty { Bits, Comparison, Float40, Places, Polynomial }
+import ./forty { Bits, Comparison, Float40, Places, Polynomial, Scale }
 
 part proofs/laws
 
@@ -208,6 +208,69 @@ pub proof fn just_numbers_that_fit_become_integers(x: Float40) {
 
   meanings_agree(x)
   prove forty.unit(0) == whole() * grains() by { unfold forty.unit(0) }
+}
+
+pub proof fn no_number_is_nearer_to_a_count(count: Int, scale: Scale, rival: Float40) {
+  spec x = forty.from_count(count, scale)
+
+  require not is_nan(rival)
+
+  claim beats(x, rival, count * whole(), scale)
+  claim is_finite(x), is_negative(x) == (count < 0), (value(x) == 0) == (count == 0)
+
+  count_is_best(count, scale, rival)
+  count_is_best(count, scale, forty.smallest)
+  count_is_best(count, scale, forty.smallest.neg())
+  count_is_best(count, scale, forty.zero)
+}
+
+// Whether a whole count is the nearest to x * scale, and the even one in a tie.
+spec fn is_count_of(count: Int, x: Float40, scale: Int) -> Bool {
+  twice_miss = 2 * (value(x) * scale - count * whole()).abs()
+  is_finite(x) and (twice_miss < whole() or (twice_miss == whole() and count % 2 == 0))
+}
+
+// Any count that's given is right, and any right one that fits is given.
+pub proof fn just_the_nearest_count_is_given(x: Float40, scale: Scale, count: Int) {
+  require -(1 << 63) <= count < 1 << 63
+  claim (x.round_to_count(scale) == count) == is_count_of(count, x, scale)
+
+  meanings_agree(x)
+  prove forty.unit(0) == whole() * grains() by { unfold forty.unit(0) }
+  prove forty.value(x) * scale == value(x) * scale * grains()
+}
+
+pub proof fn a_scale_of_one_changes_nothing(n: Int, x: Float40) {
+  claim forty.from_count(n, 1).bits() == forty.from_int(n).bits()
+  claim x.round_to_count(1) == x.round_to_int()
+
+  meanings_agree(x)
+  just_numbers_that_fit_become_integers(x)
+  if x.round_to_int() is some(count) { just_the_nearest_count_is_given(x, 1, count) }
+  if x.round_to_count(1) is some(count) { just_the_nearest_count_is_given(x, 1, count) }
+  forty.no_number_rounds_past_an_int(x)
+  forty.whole_ratio_is_rounded_alike(forty.from_count(n, 1), forty.from_int(n), n * forty.unit(0))
+}
+
+pub proof fn a_count_comes_back_unchanged(count: Int, scale: Scale) {
+  require -100_000_000 <= count <= 100_000_000
+  claim forty.from_count(count, scale).round_to_count(scale) == count
+
+  x = forty.from_count(count, scale)
+  meanings_agree(x)
+  if count != 0 { forty.small_count_is_kept(x, count, scale) }
+  prove forty.unit(0) == whole() * grains() by { unfold forty.unit(0) }
+  prove forty.value(x) * scale == value(x) * scale * grains()
+  prove is_count_of(count, x, scale)
+  just_the_nearest_count_is_given(x, scale, count)
+}
+
+pub fn counts_are_safe(count: Int, x: Float40, scale: Scale) -> (Float40, Int?) {
+  claim never allocates
+  claim terminates
+  claim never panics
+
+  (forty.from_count(count, scale), x.round_to_count(scale))
 }
 
 // The pieces of a decimal text, in order. This is worded apart from src/numerals.stet, which cuts a

@@ -94,3 +94,74 @@ proof fn scaling_keeps_nearest(count: Int, step: Int, exact: Int, factor: Int) {
   require factor > 0, is_nearest_multiple(count, step, exact)
   claim is_nearest_multiple(count, step * factor, exact * factor)
 }
+
+// A normal number is at least 2^30 times as large as the step to either neighbor.
+proof fn steps_are_small(code: Int) {
+  spec twice = 2 * value_at(code)
+
+  require code > hidden_bit
+
+  claim (boundary(code) - twice) * hidden_bit <= value_at(code)
+  claim (twice - boundary(code - 1)) * hidden_bit <= value_at(code)
+
+  binade = code / hidden_bit - 1
+  binade_is_even(binade, code - binade * hidden_bit)
+  binade_is_even(binade, code - binade * hidden_bit + 1)
+  below = (code - 1) / hidden_bit - 1
+  binade_is_even(below, code - 1 - below * hidden_bit)
+  binade_is_even(below, code - below * hidden_bit)
+}
+
+// A count's number is normal at any scale, so it's out by no more than a part in 2^31. For a count
+// of up to 30 bits, that's less than half of one.
+internal proof fn small_count_is_kept(x: Float40, count: Int, scale: Int) {
+  spec code = x.unsigned_bits()
+
+  require 0 < count.abs() < hidden_bit, 1 <= scale < 1 << 63
+  require is_nearest_ratio(code, count.abs() * unit(0), scale), x.is_sign_negative() == (count < 0)
+
+  claim x.is_finite(), 2 * (value(x) * scale - count * unit(0)).abs() < unit(0)
+
+  unfold is_nearest_ratio(code, count.abs() * unit(0), scale)
+  unfold unit(0)
+  if code <= hidden_bit {
+    values_are_in_order(code, hidden_bit + 1)
+    values_are_in_order(code + 1, hidden_bit + 1)
+    prove boundary(code) <= 1 << 550
+  }
+
+  prove hidden_bit < code < infinity_bits
+  steps_are_small(code)
+  scaling_keeps_order((boundary(code) - 2 * value_at(code)) * hidden_bit, value_at(code), scale)
+  scaling_keeps_order((2 * value_at(code) - boundary(code - 1)) * hidden_bit, value_at(code), scale)
+  prove 2 * (value_at(code) * scale - count.abs() * unit(0)).abs() < unit(0)
+}
+
+// Only one encoding is the nearest, whether the answer is put as a ratio or not.
+internal proof fn whole_ratio_is_rounded_alike(x: Float40, y: Float40, exact: Int) {
+  require is_nearest_ratio(x.unsigned_bits(), exact.abs(), 1), is_rounded(y, exact)
+  require x.is_sign_negative() == y.is_sign_negative()
+  claim x.bits() == y.bits()
+
+  low = min(x.unsigned_bits(), y.unsigned_bits())
+  high = max(x.unsigned_bits(), y.unsigned_bits())
+  if low < high {
+    values_are_in_order(low, high - 1)
+    values_are_in_order(low + 1, high)
+  }
+
+  prove x.unsigned_bits() == y.unsigned_bits()
+}
+
+// Numbers near the limits of an Int are whole, so rounding takes none of them across.
+internal proof fn no_number_rounds_past_an_int(x: Float40) {
+  claim has_a_count(x, 1) == fits_an_int(x)
+
+  if x.binade > unit_binade {
+    large_number_is_whole(x)
+    large_product_is_whole(x, 1)
+  } else {
+    term_is_bracketed(x, unit_binade)
+    unit_of_sum(-32, 32)
+  }
+}

@@ -222,6 +222,17 @@ proof fn integer_is_best(n: Int, rival: Float40) {
   rounded_is_best(forty.from_int(n), rival, n * forty.unit(0), n * whole(), 1)
 }
 
+proof fn count_is_best(count: Int, scale: Scale, rival: Float40) {
+  require not is_nan(rival), -(1 << 63) <= count < 1 << 63
+  claim is_best(forty.from_count(count, scale), rival, count * whole(), scale)
+
+  x = forty.from_count(count, scale)
+  meanings_agree(x)
+  unfold forty.unit(0)
+  unfold forty.is_nearest_ratio(code(x), count.abs() * forty.unit(0), scale)
+  nearest_is_best(x, rival, count * whole(), scale)
+}
+
 proof fn root_is_best(a: Float40, rival: Float40) {
   spec root = value(a.sqrt())
   spec twice_midpoint = root + value(rival)

@@ -236,7 +236,7 @@ pub proof fn just_the_nearest_count_is_given(x: Float40, scale: Scale, count: In
   claim (x.round_to_count(scale) == count) == is_count_of(count, x, scale)
 
   meanings_agree(x)
-  prove forty.unit(0) == whole() * grains() by { unfold forty.unit(0) }
+  prove forty.unit(0) == whole() * grains()
   prove forty.value(x) * scale == value(x) * scale * grains()
 }
 
@@ -244,11 +244,8 @@ pub proof fn a_scale_of_one_changes_nothing(n: Int, x: Float40) {
   claim forty.from_count(n, 1).bits() == forty.from_int(n).bits()
   claim x.round_to_count(1) == x.round_to_int()
 
-  meanings_agree(x)
   just_numbers_that_fit_become_integers(x)
   if x.round_to_int() is some(count) { just_the_nearest_count_is_given(x, 1, count) }
-  if x.round_to_count(1) is some(count) { just_the_nearest_count_is_given(x, 1, count) }
-  forty.no_number_rounds_past_an_int(x)
   forty.whole_ratio_is_rounded_alike(forty.from_count(n, 1), forty.from_int(n), n * forty.unit(0))
 }
 
@@ -259,8 +256,6 @@ pub proof fn a_count_comes_back_unchanged(count: Int, scale: Scale) {
   x = forty.from_count(count, scale)
   meanings_agree(x)
   if count != 0 { forty.small_count_is_kept(x, count, scale) }
-  prove forty.unit(0) == whole() * grains() by { unfold forty.unit(0) }
-  prove forty.value(x) * scale == value(x) * scale * grains()
   prove is_count_of(count, x, scale)
   just_the_nearest_count_is_given(x, scale, count)
 }

@@ -32,7 +32,6 @@ proof fn count_quotient_is_right(
   prove count.abs() * unit(0) == (top << 34) * bit
   prove unit(exponent) * scale == bottom * bit
   scaling_keeps_order(top << 34, (word - 1) * bottom, bit)
-  scaling_keeps_order(top << 34, (word + 1) * bottom, bit)
   sticky_ratio_is_enough(x.unsigned_bits(), word, exponent, count.abs() * unit(0), scale)
 }
 
@@ -47,20 +46,7 @@ proof fn large_product_is_whole(x: Float40, scale: Int) {
 
   value_of_fields(x)
   unit_of_sum(0, shift)
-  if shift > 33 {
-    shift_of_sum(34, shift - 34)
-    prove count.abs() >= 1 << 64
-  }
-
-  if x.is_finite() {
-    prove value(x) * scale == count * unit(0)
-    nearest_count_fits(x, scale, count)
-  }
-}
-
-proof fn nearest_count_fits(x: Float40, scale: Int, count: Int) {
-  require x.is_finite(), is_nearest_multiple(count, unit(0), value(x) * scale)
-  claim has_a_count(x, scale) == (-(1 << 63) <= count < 1 << 63)
+  if shift > 33 { shift_of_sum(34, shift - 34) }
 }
 
 proof fn small_product_is_rounded(x: Float40, scale: Int, count: Int) {
@@ -74,25 +60,12 @@ proof fn small_product_is_rounded(x: Float40, scale: Int, count: Int) {
   claim has_a_count(x, scale) == (-(1 << 63) <= count < 1 << 63)
 
   value_of_fields(x)
-  if distance > 95 {
-    shift_of_sum(95, distance - 95)
-    prove product.abs() < 1 << 94
-    prove count == 0
-  }
-
   if not x.is_zero() {
-    bit = unit(-distance)
     unit_of_sum(-distance, distance)
+
+    // Past 95 places the count is 0, however long the shift is.
     prove is_nearest_multiple(count, 1 << distance, product)
-    scaling_keeps_nearest(count, 1 << distance, product, bit)
   }
-
-  nearest_count_fits(x, scale, count)
-}
-
-proof fn scaling_keeps_nearest(count: Int, step: Int, exact: Int, factor: Int) {
-  require factor > 0, is_nearest_multiple(count, step, exact)
-  claim is_nearest_multiple(count, step * factor, exact * factor)
 }
 
 // A normal number is at least 2^30 times as large as the step to either neighbor.
@@ -106,10 +79,8 @@ proof fn steps_are_small(code: Int) {
 
   binade = code / hidden_bit - 1
   binade_is_even(binade, code - binade * hidden_bit)
-  binade_is_even(binade, code - binade * hidden_bit + 1)
   below = (code - 1) / hidden_bit - 1
   binade_is_even(below, code - 1 - below * hidden_bit)
-  binade_is_even(below, code - below * hidden_bit)
 }
 
 // A count's number is normal at any scale, so it's out by no more than a part in 2^31. For a count
@@ -122,7 +93,6 @@ internal proof fn small_count_is_kept(x: Float40, count: Int, scale: Int) {
 
   claim x.is_finite(), 2 * (value(x) * scale - count * unit(0)).abs() < unit(0)
 
-  unfold is_nearest_ratio(code, count.abs() * unit(0), scale)
   unfold unit(0)
   if code <= hidden_bit {
     values_are_in_order(code, hidden_bit + 1)
@@ -132,8 +102,6 @@ internal proof fn small_count_is_kept(x: Float40, count: Int, scale: Int) {
 
   prove hidden_bit < code < infinity_bits
   steps_are_small(code)
-  scaling_keeps_order((boundary(code) - 2 * value_at(code)) * hidden_bit, value_at(code), scale)
-  scaling_keeps_order((2 * value_at(code) - boundary(code - 1)) * hidden_bit, value_at(code), scale)
   prove 2 * (value_at(code) * scale - count.abs() * unit(0)).abs() < unit(0)
 }
 
@@ -151,17 +119,4 @@ internal proof fn whole_ratio_is_rounded_alike(x: Float40, y: Float40, exact: In
   }
 
   prove x.unsigned_bits() == y.unsigned_bits()
-}
-
-// Numbers near the limits of an Int are whole, so rounding takes none of them across.
-internal proof fn no_number_rounds_past_an_int(x: Float40) {
-  claim has_a_count(x, 1) == fits_an_int(x)
-
-  if x.binade > unit_binade {
-    large_number_is_whole(x)
-    large_product_is_whole(x, 1)
-  } else {
-    term_is_bracketed(x, unit_binade)
-    unit_of_sum(-32, 32)
-  }
 }

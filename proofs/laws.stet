@@ -229,7 +229,6 @@ proof fn count_is_best(count: Int, scale: Scale, rival: Float40) {
   x = forty.from_count(count, scale)
   meanings_agree(x)
   unfold forty.unit(0)
-  unfold forty.is_nearest_ratio(code(x), count.abs() * forty.unit(0), scale)
   nearest_is_best(x, rival, count * whole(), scale)
 }
 

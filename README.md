@@ -1,6 +1,6 @@
 # forty
 
-Floating point in 40 bits, built from integer operations alone. It has the four basic operations, square root, fused multiply-add, comparison, and conversion to and from integers and decimal. Each answer is the exact one rounded once, with ties to even. Nothing allocates unless it returns a `Text`.
+Floating point in 40 bits, built from integer operations alone. It has the four basic operations, square root, fused multiply-add, comparison, and conversion to and from integers, counts of a unit and decimal. Each answer is the exact one rounded once, with ties to even. Nothing allocates unless it returns a `Text`.
 
 Add it to a program with `stet add PATH/TO/THIS/FOLDER survey/forty`, and then:
 
@@ -26,6 +26,7 @@ fn main() {
 | Evaluate a polynomial | `Polynomial.new(leading, [the, other, coefficients])`, highest power first, and then `at(x)`, or `at_each` for an array of a few. That's exactly a `mul_add` for each coefficient. It's quickest as a `const`, for a positive x at which each coefficient outweighs the terms before it |
 | Compare | `a.compare(b)`, which may be `:unordered`, or `is_equal`, `is_less` and `is_at_most`. There's no `==` |
 | Get an Int | `to_int()` drops the fraction, and `round_to_int()` takes ties to even. Both give none for a NaN or an answer that doesn't fit |
+| Convert whole counts of a unit | `from_count(count, scale)`, and `a.round_to_count(scale)` to go back |
 | Read or write decimal | `from_decimal(text)`, `a.to_decimal()` and `a.to_fixed(places)`, or `write_decimal` and `write_fixed` with no heap |
 | Look at one | `is_zero`, `is_subnormal`, `is_finite`, `is_infinite`, `is_nan`, `is_sign_negative` and `bits`. `"{a}"` prints it exactly, in hexadecimal |
 
@@ -35,6 +36,28 @@ There's a sign bit, 9 bits of exponent with a bias of 255, and 30 bits of fracti
 In memory a `Float40` takes 8 bytes, since it's held already taken apart. `bits()` gives the 40 bits to store. `from_bits` takes a `Bits`, which is a u64 under 2^40. Passing it a wider number panics in the caller, so check one from outside with `forty.Bits.of(n)`.
 
 Zeros, infinities and NaNs behave as in IEEE 754. An overflow gives an infinity, and so does 1/0. An invalid operation, such as 0/0 or the root of -1, gives a NaN. There are no exception flags, traps or other rounding modes.
+
+## Counts
+```stet
+import survey/forty
+
+fn main() {
+  east = forty.from_count(3_204_117, 1000)  // Millimeters to meters.
+  Console.print(east.to_decimal())  // 3204.117
+
+  centimeters = east.round_to_count(100) else return
+  Console.print("{centimeters}")  // 320412
+}
+```
+
+A `Scale` is how many counts make one unit, and is any Int from 1 up. A literal 0 doesn't compile, and any other way of passing less than 1 panics in the caller, so check a scale from outside with `forty.Scale.of(n)`.
+
+- **`from_count(count, scale)`** is the nearest number to count / scale, for any Int. A count of 0 gives +0.
+- **`round_to_count(scale)`** is the nearest whole count to the number times the scale, with halves going to the even one. It's none for an infinity or a NaN, or if that count doesn't fit an Int.
+
+Neither uses the heap. Each rounds the exact answer once, so it can differ from `from_int` with `div`, or `mul` with `round_to_int`, which round along the way.
+
+A count of up to 100 million, of either sign, comes back unchanged at the same scale. Counts in the billions may not, since a number has only 31 bits: 5,400,000,123 mm comes back as 5,400,000,121. So take a local origin off such a count first.
 
 ## Decimal
 ```stet
@@ -100,7 +123,9 @@ On one core of a 2 GHz Xeon, the theodolite fixes a landmark and checks its thre
 
 Each operation has a quick path for normal answers, and falls back on general code that takes 10 to 30 ns. So it's slower on subnormals, infinities and NaNs. `tmp/bench arithmetic tiny` shows that, and `alike`, `whole` and `anything` time other kinds of operand.
 
-On the same numbers, `from_decimal` takes about 110 ns, `write_decimal` 190 ns, and `write_fixed` 80 ns for 3 places. They're slower on very large or very small numbers, where the shortest form takes up to about 1.2 µs, as `tmp/bench decimal tiny` shows. A text of a million characters is read in under 3 ms.
+`from_count` takes about 14 ns, and `round_to_count` 5 ns, as `tmp/bench counts` shows.
+
+On the table's numbers, `from_decimal` takes about 110 ns, `write_decimal` 190 ns, and `write_fixed` 80 ns for 3 places. They're slower on very large or very small numbers, where the shortest form takes up to about 1.2 µs, as `tmp/bench decimal tiny` shows. A text of a million characters is read in under 3 ms.
 
 ## What's proved
 These hold for every input, through the quick paths and the general code alike. The laws are in proved.stet, each operation's exact answer is in src/answers.stet, what a text means is in src/numerals.stet, and the reasons are in proofs/.
@@ -109,6 +134,8 @@ These hold for every input, through the quick paths and the general code alike. 
 - Numbers compare by their true values, and a NaN is unordered.
 - **Overflow and invalid operations.** On finite operands, the answer is an infinity just when the exact one is half a step or more past `largest`, or a number other than zero is divided by zero. It's a NaN just when an operand is a NaN or the operation is invalid. An infinite operand never gives a finite answer, unless it's the divisor.
 - `to_int` and `round_to_int` give the right integer, and give none just for a NaN, an infinity or a number that doesn't fit an Int.
+- **Counts.** At every scale, `from_count` gives the nearest number to the exact quotient, and `round_to_count` the nearest count to the exact product, each taking the even one in a tie. There's no count just when the number is an infinity or a NaN, or that count doesn't fit an Int.
+- At a scale of 1, they give just what `from_int` and `round_to_int` do. At any scale, a count of up to 100 million, of either sign, comes back unchanged.
 - **Reading.** Every well-formed text of digits, however long, is read as the nearest number to its exact value, and the even one in a tie. It keeps its sign, and overflows just where arithmetic does. Nothing else is accepted but `inf` and `nan`.
 - **The shortest form reads back** with the very same bits, or as the usual NaN if the number was a NaN.
 - **Fixed places** give the exact value rounded once, with ties to even. The text has just that many places, no exponent, and a minus sign just when what's written is below zero.
@@ -134,6 +161,7 @@ The proofs stop in two places:
 
 The proofs are about the source, so the built code is tested too:
 - Arithmetic and conversions are compared with a slow model on very wide integers (tests/exact.stet). The arithmetic gets every combination of 40 edge cases, and 1.2 million random ones that favor ties, cancellation, subnormals and overflow. The processor's own floats give a second opinion on signs, infinities and NaNs.
+- Counts are compared with the same model on 200,000 cases each way, which favor ties and counts that only just fit. Every count of up to 100 million is taken there and back at scales of 1000 and 36,000.
 - Reading and fixed places are each compared with the slow model on 100,000 cases, many of them at or next to a tie. So is every text of up to five characters from a small alphabet.
 - Each operation is compared with its untuned version on 20 million hard cases.
 - Ten million random polynomials, of degrees 1, 2, 3, 4, 6 and 12, are compared with a `mul_add` for each coefficient.

@@ -31,8 +31,8 @@ pub fn Float40.round_to_count(self, scale: Scale) -> Int? {
   claim (result is not none) == has_a_count(self, scale)
   claim if result is some(count) { is_nearest_multiple(count, unit(0), value(self) * scale) }
 
-  // The product has 31 to 94 bits. So no count fits if it's shifted left more than 33 places, and
-  // it's under a half once it's shifted right 95.
+  // The product has 31 to 94 bits. So no count fits if it's shifted left more than 33 places, as
+  // it would be for an infinity or a NaN. And it's under a half once it's shifted right 95.
   product = i128(@significand) * scale
   shift = Int(@binade) - unit_binade
   if shift >= 0 {

@@ -139,15 +139,16 @@ These hold for every input, through the quick paths and the general code alike. 
 - **Reading.** Every well-formed text of digits, however long, is read as the nearest number to its exact value, and the even one in a tie. It keeps its sign, and overflows just where arithmetic does. Nothing else is accepted but `inf` and `nan`.
 - **The shortest form reads back** with the very same bits, or as the usual NaN if the number was a NaN.
 - **Fixed places** give the exact value rounded once, with ties to even. The text has just that many places, no exponent, and a minus sign just when what's written is below zero.
-- `write_decimal` and `write_fixed` give the same texts as `to_decimal` and `to_fixed`, and change no other byte. They refuse just when the text doesn't fit, which it always does in 17 or 380 bytes.
+- `write_decimal` and `write_fixed` give the same texts as `to_decimal` and `to_fixed`, and change no other byte. They refuse just when the text doesn't fit. The shortest form always fits in 17 bytes, and fixed places in 380.
 - **Polynomials** give exactly what a `mul_add` for each coefficient does.
 - `bits()` gives back exactly what `from_bits` was given. `is_zero`, `is_nan` and the like go by those bits, and `neg` and `abs` change only the sign. The constants have the values that their names say.
-- **Nothing in the package panics.** It says `must not panic`, and a program that uses it can too. Everything that doesn't return a `Text` always finishes, and the compiler checks that it doesn't allocate.
-- Given two sightings or more, the theodolite doesn't panic or allocate either.
-- `locate` only says that bearings are parallel or diverging if `triangulate` refuses every pair, with its flatter sight first. It always says `out_of_range` if a station's coordinate is infinite or a NaN.
+- **Nothing in the package panics.** It says `must not panic`, and a program that uses it can too. But passing a `Scale`, `Places` or `Bits` that's out of range panics in the caller, so check one from outside with its `of`. Everything that doesn't return a `Text` always finishes, and the compiler checks that it doesn't allocate.
+- Given two sightings or more, the theodolite's `locate` doesn't panic or allocate either.
+- `locate` only says that bearings are parallel or diverging if `triangulate` refuses every pair of them. That `triangulate` is right to refuse is only tested.
+- `locate` always says `out_of_range` if a station's coordinate is infinite or a NaN.
 
 The proofs stop in two places:
-- Stet proves generic code one size at a time. So what's said of polynomials is proved for degrees 0 to 8 and 16, with `at` and with one size of `at_each` for each, and for the sizes that the demo and tests/series.stet use. At any other size, neither `stet prove` nor `stet prove deps` checks a polynomial's answers unless your program makes a claim about them. test/careful_caller.sh has one to copy. `must not panic` by itself only proves that they don't panic.
+- Stet proves generic code one size at a time. So what's said of polynomials is proved for `at` with degrees 0 to 8 and 16. For `at_each`, it's proved only with the degrees and array lengths that proved.stet, the demo and the tests use. To prove the answers at another size, your program has to make a claim about them, and test/careful_caller.sh has one to copy. Neither `must not panic` nor `stet prove deps` does that for you.
 - The square root's proof starts from a bound on the error of each cubic in its table. That bound is worked out and checked each time the package is built, and the build fails if it's too large.
 
 ## What's only tested

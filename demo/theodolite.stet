@@ -21,7 +21,12 @@ pub data Fix { position: Point, range: Float40 }
 
 // Bearings count as diverging if one passes so near the other station that the arithmetic can't
 // tell on which side. Readings disagree if a sight line misses the fix by more than the allowance.
-pub type NoFix = parallel_bearings | diverging_bearings | out_of_range | readings_disagree
+pub type NoFix =
+  | parallel_bearings
+  | diverging_bearings
+  | out_of_range
+  | readings_disagree
+  | weak_geometry
 
 // Rounding a baseline, its sines and its products moves a cross product by under 2^-28 of the
 // longer of the baseline's two parts. This is twice that.

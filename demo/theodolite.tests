@@ -226,3 +226,86 @@ test "if no pair meets, the reason is the squarest pair's" {
   expect locate([a, c]) fails :parallel_bearings
   expect locate(each([a, b, c], [a, c, b], [b, a, c])) fails :diverging_bearings
 }
+
+// An angle in degrees, minutes and tenths of an arcsecond.
+fn angle(degrees: Int, minutes: Int, tenths: Int) -> Int {
+  degrees * degree + minutes * 60 * arcsecond + tenths
+}
+
+// A sighting from a station that's given in millimeters.
+fn seen_from(station: (Int, Int, Int), bearing: Angle, elevation: Elevation = 0) -> Sighting {
+  Sighting { station: point_from_millimeters(station.0, station.1, station.2), bearing, elevation }
+}
+
+test "true bearings that are almost parallel need a third station" {
+  a = from_ground(0, 0, angle(89, 59, 566))
+  b = from_ground(1000, 0, angle(89, 59, 548))
+  expect is_at(locate([a, b, from_ground(3000, 1000, 180 * degree)]), 3000.0, 0.049, 0.0)
+  expect locate([a, b]) fails :weak_geometry
+}
+
+test "true bearings that are almost parallel aren't said to disagree" {
+  a = from_ground(0, 0, angle(89, 59, 462))
+  b = seen_from((1_000_000, 0, 50_000), angle(89, 59, 394), -angle(1, 25, 555))
+  expect locate([a, b]) fails :weak_geometry
+}
+
+test "true sights down a shaft are too steep to give its depth" {
+  down = -angle(89, 59, 394)
+  pair = [seen_from((50, 0, 0), 270 * degree, down), seen_from((0, 50, 0), 180 * degree, down)]
+  expect locate(pair) fails :weak_geometry
+}
+
+test "so are three steep sights, of which one is misread" {
+  misread = from_ground(2, 0, 270 * degree, -angle(89, 45, 549))
+  north = from_ground(0, 2, 180 * degree, -angle(89, 46, 149))
+  west = from_ground(-2, 0, 90 * degree, -angle(89, 46, 149))
+  expect locate([misread, north, west]) fails :weak_geometry
+}
+
+test "two steep sights up a mast are passed over for a pair that's less square" {
+  east = seen_from((100, 0, 0), 270 * degree, angle(89, 58, 512))
+  north = seen_from((0, 100, 0), 180 * degree, angle(89, 58, 512))
+  far = from_ground(300, 300, 225 * degree, angle(35, 15, 518))
+  expect is_at(locate(each([east, far], [north, far], [east, north, far])), 0.0, 0.0, 300.0)
+}
+
+test "bearings may be a degree from parallel, and no less" {
+  first = from_ground(0, 0, 0)
+  expect is_at(locate([first, from_ground(10, 0, 359 * degree)]), 0.0, 572.9, 0.0)
+  expect locate([first, from_ground(10, 0, 359 * degree + 1)]) fails :weak_geometry
+  expect locate([first, from_ground(10, 0, 0)]) fails :parallel_bearings
+  expect locate([first, from_ground(10, 0, 1)]) fails :diverging_bearings
+}
+
+test "bearings may be a degree from opposite, and no less" {
+  first = from_ground(0, 0, 0)
+  expect is_at(locate([first, from_ground(10, 1000, 181 * degree)]), 0.0, 427.1, 0.0)
+  expect locate([first, from_ground(10, 1000, 181 * degree - 1)]) fails :weak_geometry
+}
+
+// Sights from two stations that are 2 m from the origin, whose bearings cross squarely there.
+fn two_sights(a: Elevation, b: Elevation) -> [Sighting; 2] {
+  [from_ground(2, 0, 270 * degree, a), from_ground(0, 2, 180 * degree, b)]
+}
+
+test "one sight of a pair may be steeper than 89 degrees, up or down, but not both" {
+  sign = each(1, -1)
+  limit = sign * 89 * degree
+  (a, b) = each((limit, limit), (limit + sign, limit), (limit, limit + sign))
+  expect is_at(locate(two_sights(a, b)), 0.0, 0.0, F64(sign) * 114.58)
+  expect locate(two_sights(limit + sign, each(limit + sign, -limit - sign))) fails :weak_geometry
+}
+
+test "triangulate still crosses a weak pair" {
+  thin =
+    triangulate(from_ground(0, 0, angle(89, 59, 566)), from_ground(1000, 0, angle(89, 59, 548)))
+  expect is_at(thin, 2888.889, 0.048, 0.0)
+
+  down = -angle(89, 59, 394)
+  steep = triangulate(
+    seen_from((50, 0, 0), 270 * degree, down),
+    seen_from((0, 50, 0), 180 * degree, down),
+  )
+  expect is_at(steep, 0.0, 0.0, -500.643)
+}

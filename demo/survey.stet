@@ -74,7 +74,8 @@ fn sight(station: (Int, Int, Int), landmark: Place) -> Sighting? {
   }
 }
 
-fn counts(radians: F64) -> Int {
+// An angle as the circles read it, to the nearest tenth of an arcsecond.
+pub fn counts(radians: F64) -> Int {
   (radians / tau * F64(trig.full_turn)).round().to_int() else panic("it's at most half a turn")
 }
 

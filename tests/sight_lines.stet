@@ -39,8 +39,7 @@ fn right_answers(sightings: [Sighting]) -> List<Answer> {
 
   fix = plain.best_fix(sightings) catch reason { return [:refused(reason)] }
   place = place_of(fix.position)
-  distances = sightings.map(sighting => distance(place, place_of(sighting.station)))
-  farthest = distances.max() else panic("there are two sightings or more")
+  farthest = farthest_station(sightings, place)
   misses = sightings.map(sighting => miss(sighting, place) / allowance(farthest))
   reach = farthest / F64(2).powi(128)
 
@@ -52,7 +51,13 @@ fn right_answers(sightings: [Sighting]) -> List<Answer> {
   answers
 }
 
-fn allowance(farthest: F64) -> F64 { 0.02 + farthest / 10_000.0 }
+// The distance from a place to the farthest station.
+pub fn farthest_station(sightings: [Sighting], place: Place) -> F64 {
+  distances = sightings.map(sighting => distance(place, place_of(sighting.station)))
+  distances.max() else panic("there are two sightings or more")
+}
+
+pub fn allowance(farthest: F64) -> F64 { 0.02 + farthest / 10_000.0 }
 
 // How far a place is from the nearest point of a sight line, which only runs forward.
 fn miss(sighting: Sighting, place: Place) -> F64 {
@@ -64,7 +69,7 @@ fn miss(sighting: Sighting, place: Place) -> F64 {
 }
 
 // This is one meter long.
-fn direction(bearing: Int, elevation: Int) -> Place {
+pub fn direction(bearing: Int, elevation: Int) -> Place {
   level = radians(elevation).cos()
   Place {
     east: radians(bearing).sin() * level,
@@ -85,8 +90,7 @@ pub fn hard_survey(edit rng: Rng) -> List<Sighting> {
   size = (1.0 + rng.float()) * F64(2).powi(power)
   landmark = any_direction(edit rng) * size * F64(2).powi(rng.below(2) * rng.below(22))
   var sightings = List.filled_by(rng.between(2, 6), _ => true_sighting(edit rng, landmark, size))
-  distances = sightings.map(sighting => distance(landmark, place_of(sighting.station)))
-  farthest = distances.max() else panic("there are two sightings or more")
+  farthest = farthest_station(sightings, landmark)
   for _ in 0..rng.below(3) {
     at = rng.below(sightings.size)
     spoil(edit rng, edit sightings[at], allowance(farthest))
@@ -129,6 +133,6 @@ fn spoil(edit rng: Rng, edit sighting: Sighting, allowed: F64) {
 
 fn any_direction(edit rng: Rng) -> Place { direction(rng.below(full_turn), rng.below(full_turn)) }
 
-fn point_at(place: Place) -> Point {
+pub fn point_at(place: Place) -> Point {
   Point { east: narrowed(place.east), north: narrowed(place.north), height: narrowed(place.height) }
 }

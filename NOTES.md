@@ -20,6 +20,10 @@ None. SPEC.md leaves the format, the special values and the survey to the builde
 14. What I get from a count, or as a count, is the exact quotient or product rounded once, however large the count and the scale are. Both conversions need only integer instructions, and never allocate, crash or hang.
 15. With a scale of 1, I get just what converting from an integer, or rounding to one, gives.
 16. A count of up to 100 million, of either sign, comes back unchanged when I turn it into a number and back at the same scale.
+17. If all of my readings are true, any position that I get is within the allowance of the landmark itself.
+18. If all of my readings are true, I'm never told that they disagree.
+
+In 17 and 18, a true reading is right to the nearest tenth of an arcsecond, from its station as the instrument holds it. Every coordinate of the stations and the landmark is under 10,000 km in size.
 
 ## Other rules
 - A NaN that arithmetic returns is always the constant `nan`, so payloads aren't passed on. `from_bits` keeps any NaN's bits, and `neg` and `abs` change only its sign.

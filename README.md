@@ -98,12 +98,14 @@ Three stations about 3 km apart sight 100,000 landmarks, reading angles to a ten
 | A sine or cosine, over all 12,960,000 angles | 6.48e-10 | 1.47e-10 |
 | The same, in units of the last place | 1.84 | 0.42 |
 
-`locate` fixes a landmark from the pair of sightings whose bearings cross most squarely, passing over any pair that `triangulate` refuses. If they're all refused, it gives the squarest pair's reason.
+`locate` fixes a landmark from the pair of sightings whose bearings cross most squarely, passing over any pair that's weak or that `triangulate` refuses. **A pair is weak if its bearings are less than 1° from parallel or from opposite, or if both of its sights are steeper than 89°,** up or down. Exactly 1° and exactly 89° aren't weak. If only weak pairs give a fix, `locate` refuses with `weak_geometry`, so add a sighting from off to one side. If no pair gives a fix, it gives the squarest pair's reason.
 
-It then checks the fix against every sighting, that pair included. A sighting's line runs forward from its station, along its bearing and elevation. **It may miss the fix by 20 mm, plus a ten-thousandth of the distance from the fix to the farthest station,** which makes 120 mm at a kilometer. If any line misses by more, `locate` refuses with `readings_disagree`, and tries no other pair. A miss within a thousandth of that allowance may go either way. `triangulate` just crosses two bearings, and makes no such check.
+It then checks the fix against every sighting, that pair included. A sighting's line runs forward from its station, along its bearing and elevation. **It may miss the fix by 20 mm, plus a ten-thousandth of the distance from the fix to the farthest station,** which makes 120 mm at a kilometer. If any line misses by more, `locate` refuses with `readings_disagree`, and tries no other pair. A miss within a thousandth of that allowance may go either way. `triangulate` just crosses two bearings, even a weak pair's, and makes no such check.
 
-A fix can still be wrong in two ways:
-- A misreading passes if it leaves every line within the allowance. Where the bearings cross at a thin angle, it can move the fix by much more than that.
+If every reading is true to the nearest tenth of an arcsecond, they're never said to disagree, and any fix is within the allowance of the landmark itself. That's for readings that are true from the stations as the instrument holds them, with every coordinate of the stations and the landmark under 10,000 km in size.
+
+A misreading can still give a wrong fix, in two ways:
+- It passes if it leaves every line within the allowance. Just inside the limits of 1° and 89°, a small one can move the fix by much more than the allowance, on steep sights as at thin crossings.
 - Some misreadings can't be seen in the readings. On level ground, say, two stations may sight along the line between them. A third's bearing then meets both of theirs, even if it's a degree out.
 
 ## Speed
@@ -158,6 +160,7 @@ The proofs stop in two places:
 - **That no hardware float is used,** by a search of the source.
 - **The theodolite's answers.** As it runs, it checks that two bearings meet, with a margin for its own rounding, and that the fix is finite. Its refusals are compared with 64-bit geometry on two million pairs of bearings, most of which only just meet or only just don't. Their baselines run in every direction, and are from a subnormal to 2^100 m long. Two million more such pairs, at any elevation, have the position and range of each fix compared. The errors above are measured again by each full run of the tests.
 - **That no sight line misses a fix by more than the allowance.** `locate` checks that on every call, in 40 bits. Its choice of pair, its fix and its reason for refusing are compared with a plain model, which measures the misses in 64 bits, on two million sets of two to six sightings. Those surveys are from a subnormal to 2^130 m across, and many have a blunder or a miss that's near the allowance.
+- **That true readings never disagree, and that a fix from them is within the allowance of the landmark.** That's tried on two million surveys, with ranges from millimeters to 10,000 km. Most have thin crossings or steep sights, and many are at the limits of 1° and 89°, so their answers are compared with the plain model's too.
 - **That tuning changed none of the theodolite's answers.** Its untuned code is kept in tests/, and compared bit for bit on every angle and 400,000 sets of sightings.
 
 The proofs are about the source, so the built code is tested too:

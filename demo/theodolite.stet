@@ -21,6 +21,7 @@ pub data Fix { position: Point, range: Float40 }
 
 // Bearings count as diverging if one passes so near the other station that the arithmetic can't
 // tell on which side. Readings disagree if a sight line misses the fix by more than the allowance.
+// The geometry is weak if only weak pairs give a fix.
 pub type NoFix =
   | parallel_bearings
   | diverging_bearings
@@ -40,14 +41,20 @@ const range_limit: Float40 = forty.from_bits((255 + 128) << 30)
 const least_allowance: Float40 = meters(20)
 const allowance_per_meter: Float40 = forty.one.div(forty.from_int(10_000))
 
+// Bearings have to cross at a degree or more, and one of the two sights has to be a degree or more
+// from vertical. Rounding true readings then moves a fix by under half of the allowance.
+const least_crossing = quarter_turn / 90
+const steepest_sight = quarter_turn * 89 / 90
+
 pub fn point_from_millimeters(east: Int, north: Int, height: Int) -> Point {
   Point { east: meters(east), north: meters(north), height: meters(height) }
 }
 
 fn meters(millimeters: Int) -> Float40 { forty.from_int(millimeters).div(forty.from_int(1000)) }
 
-// Fixes a landmark from the squarest pair of sightings that gives a fix. With three stations,
-// that's a good one even on the line through two of them. Every sighting then has to agree with it.
+// Fixes a landmark from the squarest pair of sightings that gives a fix and isn't weak. With three
+// stations, that's a good one even on the line through two of them. Every sighting then has to
+// agree with it.
 pub fn locate(sightings: [Sighting]) -> Fix {
   require sightings.size >= 2
   claim never allocates
@@ -119,25 +126,28 @@ inline fn sum_of_squares(a: Float40, b: Float40, c: Float40) -> Float40 {
 // The fix from `best_pair`. That's nearly always the squarest, so trying it first saves the search.
 inline fn best_fix(sightings: [Sighting]) -> Fix {
   require sightings.size >= 2
-  claim if fails { are_all_refused(sightings, sightings.size) }
+  claim if fails and not fails NoFix.weak_geometry { are_all_refused(sightings, sightings.size) }
 
-  squarest = squarest_pair(sightings)
-  triangulate(squarest.0, squarest.1) catch _ {
-    (first, second) = best_pair(sightings)
-    triangulate(first, second)
-  }
+  fix_from(squarest_pair(sightings)) catch _ { fix_from(best_pair(sightings)) }
 }
 
-// The two sightings that `locate` uses. They're the squarest pair that gives a fix, or the squarest
-// of all if none does.
+// A weak pair is crossed too, since one that gives no fix keeps its own reason.
+inline fn fix_from(pair: (Sighting, Sighting)) -> Fix {
+  fix = triangulate(pair.0, pair.1)
+  if is_weak(pair) { fail NoFix.weak_geometry }
+  fix
+}
+
+// The two sightings that `locate` goes by. They're the pair of least rank that gives a fix, or the
+// squarest of all if none does.
 pub fn best_pair(sightings: [Sighting]) -> (Sighting, Sighting) {
   require sightings.size >= 2
   claim gives_fix(result) or are_all_refused(sightings, sightings.size)
 
-  var best = squarest_pair(sightings), least_skew = Int.max_value()
+  var best = squarest_pair(sightings), least_rank = Int.max_value()
   for a in 0..sightings.size {
     for b in a + 1..sightings.size {
-      invariant if least_skew < Int.max_value() {
+      invariant if least_rank < Int.max_value() {
         gives_fix(best)
       } else {
         are_all_refused(sightings, a)
@@ -145,8 +155,8 @@ pub fn best_pair(sightings: [Sighting]) -> (Sighting, Sighting) {
       }
 
       pair = flatter_first(sightings[a], sightings[b])
-      candidate = skew(sightings[a].bearing, sightings[b].bearing)
-      if candidate < least_skew and gives_fix(pair) { (best, least_skew) = (pair, candidate) }
+      candidate = rank(pair)
+      if candidate < least_rank and gives_fix(pair) { (best, least_rank) = (pair, candidate) }
     }
   }
 
@@ -182,6 +192,19 @@ spec fn are_all_refused(sightings: [Sighting], count: Int) -> Bool {
 // A steep sight would magnify any error in the distance, so the flatter one gives the height.
 inline fn flatter_first(a: Sighting, b: Sighting) -> (Sighting, Sighting) {
   if b.elevation.abs() < a.elevation.abs() { (b, a) } else { (a, b) }
+}
+
+// Squarer pairs come first, but a weak one comes after every other.
+inline fn rank(pair: (Sighting, Sighting)) -> Int {
+  if is_weak(pair) { quarter_turn } else { skew(pair.0.bearing, pair.1.bearing) }
+}
+
+// Whether a pair's bearings are too near parallel or opposite, or its sights are both too steep,
+// for its readings to settle a position.
+inline fn is_weak(pair: (Sighting, Sighting)) -> Bool {
+  (a, b) = pair
+  quarter_turn - skew(a.bearing, b.bearing) < least_crossing
+    or min(a.elevation.abs(), b.elevation.abs()) > steepest_sight
 }
 
 // How far two bearings are from crossing at a right angle.

@@ -25,11 +25,18 @@ pub fn fixes_agree(edit rng: Rng) -> Bool {
 }
 
 // Made-up sightings seldom agree, so their fix is compared even where `locate` goes on to refuse
-// it.
+// it. That includes the fix from a weak pair.
 fn fix_agrees(sightings: [Sighting]) -> Bool {
   (first, second) = theodolite.best_pair(sightings)
   tuned = described(theodolite.triangulate(first, second)) catch reason { "{reason}" }
-  untuned = described(plain.best_fix(sightings)) catch reason { "{reason}" }
+  untuned = described(plain.best_fix(sightings)) catch reason {
+    if reason is :weak_geometry {
+      described(plain.triangulate(first, second)) catch _ { return false }
+    } else {
+      "{reason}"
+    }
+  }
+
   tuned == untuned and sight_lines.find_wrong_answer(sightings) is none
 }
 

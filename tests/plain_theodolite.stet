@@ -55,12 +55,24 @@ pub fn best_fix(sightings: [Sighting]) -> Fix {
   }
 
   pairs.sort_by(((a, b)) => skew(a, b))  // Ties stay in their order.
+  var has_weak_fix = false
   for (first, second) in pairs {
     fix = triangulate(first, second) catch _ { continue }
-    return fix
+    if not is_weak(first, second) { return fix }
+    has_weak_fix = true
   }
 
+  if has_weak_fix { fail NoFix.weak_geometry }
   triangulate(pairs[0].0, pairs[0].1)  // This fails with the squarest pair's reason.
+}
+
+// The bearings are less than a degree from parallel or from opposite, or both sights are steeper
+// than 89 degrees.
+fn is_weak(a: Sighting, b: Sighting) -> Bool {
+  degree = 36_000
+  apart = wrapped(a.bearing - b.bearing)
+  [0, 180, 360].any(degrees => (apart - degrees * degree).abs() < degree)
+    or [a, b].all(sighting => sighting.elevation.abs() > 89 * degree)
 }
 
 // How far two bearings are from crossing at a right angle.
@@ -69,7 +81,7 @@ fn skew(a: Sighting, b: Sighting) -> Int {
 }
 
 // Finds where two bearings cross, by the law of sines. The height comes from the first sighting.
-fn triangulate(first: Sighting, second: Sighting) -> Fix {
+pub fn triangulate(first: Sighting, second: Sighting) -> Fix {
   // The bearings are subtracted as integers, so even a thin triangle's apex is exact.
   (apex_sine, _) = sin_cos(wrapped(first.bearing - second.bearing))
   if apex_sine.is_zero() { fail NoFix.parallel_bearings }

@@ -147,6 +147,7 @@ These hold for every input, through the quick paths and the general code alike. 
 - **Nothing in the package panics.** It says `must not panic`, and a program that uses it can too. But passing a `Scale`, `Places` or `Bits` that's out of range panics in the caller, so check one from outside with its `of`. Everything that doesn't return a `Text` always finishes, and the compiler checks that it doesn't allocate.
 - Given two sightings or more, the theodolite's `locate` doesn't panic or allocate either.
 - `locate` only says that bearings are parallel or diverging if `triangulate` refuses every pair of them. That `triangulate` is right to refuse is only tested.
+- Any fix from `locate` is just what `triangulate` gives for two of its sightings that aren't a weak pair. With finite stations, it says `weak_geometry` just when some pair gives a fix and every such pair is weak. That the limits for a weak pair are 1° and 89° is only tested, and so is the choice of the squarest.
 - `locate` always says `out_of_range` if a station's coordinate is infinite or a NaN.
 
 The proofs stop in two places:

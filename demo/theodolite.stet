@@ -67,6 +67,11 @@ pub fn locate(sightings: [Sighting]) -> Fix {
     are_all_refused(sightings, sightings.size)
   }
 
+  claim if succeeds { is_from_a_usable_pair(result, sightings) }
+  claim if sightings.all(sighting => sighting.station.is_finite()) {
+    (fails NoFix.weak_geometry) == has_only_weak_fixes(sightings)
+  }
+
   if not sightings.all(sighting => sighting.station.is_finite()) { fail NoFix.out_of_range }
 
   fix = best_fix(sightings)
@@ -143,10 +148,21 @@ inline fn fix_from(pair: (Sighting, Sighting)) -> Fix {
 pub fn best_pair(sightings: [Sighting]) -> (Sighting, Sighting) {
   require sightings.size >= 2
   claim gives_fix(result) or are_all_refused(sightings, sightings.size)
+  claim is_pair_of(result, sightings)
+  claim are_all_passed_over(sightings, sightings.size)
+    or (gives_fix(result) and not is_weak(result))
 
   var best = squarest_pair(sightings), least_rank = Int.max_value()
   for a in 0..sightings.size {
     for b in a + 1..sightings.size {
+      invariant is_pair_of(best, sightings)
+      invariant if least_rank < quarter_turn {
+        not is_weak(best)
+      } else {
+        are_all_passed_over(sightings, a)
+          and every k in a + 1..b { is_passed_over(flatter_first(sightings[a], sightings[k])) }
+      }
+
       invariant if least_rank < Int.max_value() {
         gives_fix(best)
       } else {
@@ -165,6 +181,7 @@ pub fn best_pair(sightings: [Sighting]) -> (Sighting, Sighting) {
 
 inline fn squarest_pair(sightings: [Sighting]) -> (Sighting, Sighting) {
   require sightings.size >= 2
+  claim is_pair_of(result, sightings)
 
   var first = 0, second = 1, least_skew = Int.max_value()
   for a in 0..sightings.size {
@@ -186,6 +203,35 @@ fn gives_fix(pair: (Sighting, Sighting)) -> Bool {
 spec fn are_all_refused(sightings: [Sighting], count: Int) -> Bool {
   every a in 0..min(count, sightings.size) {
     every b in a + 1..sightings.size { not gives_fix(flatter_first(sightings[a], sightings[b])) }
+  }
+}
+
+spec fn is_passed_over(pair: (Sighting, Sighting)) -> Bool { is_weak(pair) or not gives_fix(pair) }
+
+// Whether each of the first `count` sightings is passed over with every one that follows it.
+spec fn are_all_passed_over(sightings: [Sighting], count: Int) -> Bool {
+  every a in 0..min(count, sightings.size) {
+    every b in a + 1..sightings.size { is_passed_over(flatter_first(sightings[a], sightings[b])) }
+  }
+}
+
+spec fn has_only_weak_fixes(sightings: [Sighting]) -> Bool {
+  are_all_passed_over(sightings, sightings.size) and not are_all_refused(sightings, sightings.size)
+}
+
+spec fn is_pair_of(pair: (Sighting, Sighting), sightings: [Sighting]) -> Bool {
+  any a in 0..sightings.size {
+    any b in a + 1..sightings.size { identical(pair, flatter_first(sightings[a], sightings[b])) }
+  }
+}
+
+// Whether this is the very fix that two of the sightings give, and they aren't a weak pair.
+spec fn is_from_a_usable_pair(fix: Fix, sightings: [Sighting]) -> Bool {
+  any a in 0..sightings.size {
+    any b in a + 1..sightings.size {
+      pair = flatter_first(sightings[a], sightings[b])
+      not is_weak(pair) and (identical(fix, triangulate(pair.0, pair.1)) catch _ { false })
+    }
   }
 }
 

@@ -309,3 +309,9 @@ test "triangulate still crosses a weak pair" {
   )
   expect is_at(steep, 0.0, 0.0, -500.643)
 }
+
+test "a station on a map grid is put at the nearest number" {
+  point = point_from_millimeters(5_400_000_010, 5_400_000_123, 3_204_117)
+  expect [point.east, point.north, point.height].map(x => x.to_fixed(4))
+    == ["5400000.0117", "5400000.1211", "3204.1170"]
+}

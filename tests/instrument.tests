@@ -1,4 +1,6 @@
 import random
+import ./counts
+import ./exact
 
 test "any angle gets the plain sine and cosine" (angle: Angle) { expect angle_agrees(angle) }
 
@@ -10,4 +12,12 @@ test "so do the angles around each eighth of a turn" {
 test "any sightings get the plain fix, or the same refusal" (seed: Int) {
   var rng = random.new(seed)
   for _ in 0..10 { expect fixes_agree(edit rng) }
+}
+
+test "each coordinate of a station is the exact one rounded once" (seed: Int) {
+  var rng = random.new(seed)
+  millimeters = List.filled_by(3, _ => counts.hard_count(edit rng, 1000))
+  point = theodolite.point_from_millimeters(millimeters[0], millimeters[1], millimeters[2])
+  expect [point.east, point.north, point.height].map(x => Int(x.bits()))
+    == millimeters.map(count => exact.from_count(count, 1000))
 }

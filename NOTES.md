@@ -29,6 +29,7 @@ In 17 and 18, a true reading is right to the nearest tenth of an arcsecond, from
 - A NaN that arithmetic returns is always the constant `nan`, so payloads aren't passed on. `from_bits` keeps any NaN's bits, and `neg` and `abs` change only its sign.
 - Terms that cancel exactly give +0. A nonzero answer that's too small for the format gives a zero of its own sign.
 - A text that's read may be any bytes. Those that aren't ASCII, or aren't even UTF-8, are refused like any other malformed text.
+- A station that's given in millimeters has each coordinate at the nearest number to its exact value in meters, with ties to even.
 - The survey's ground is flat, with no curvature or refraction, and its only instrument error is the rounding of each reading.
 - The theodolite refuses a pair of bearings as `diverging_bearings` if either passes the other station by less than about 2^-27 of the baseline (20 micrometers in 3 km), since its arithmetic can't tell on which side. Stations that are under about 10^-68 m apart count as one.
 - It refuses a pair as `out_of_range` if a coordinate that it uses is infinite or a NaN, or if the landmark is 2^128 m away or more. So every fix is finite.

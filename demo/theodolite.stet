@@ -50,7 +50,7 @@ pub fn point_from_millimeters(east: Int, north: Int, height: Int) -> Point {
   Point { east: meters(east), north: meters(north), height: meters(height) }
 }
 
-fn meters(millimeters: Int) -> Float40 { forty.from_int(millimeters).div(forty.from_int(1000)) }
+fn meters(millimeters: Int) -> Float40 { forty.from_count(millimeters, 1000) }
 
 // Fixes a landmark from the squarest pair of sightings that gives a fix and isn't weak. With three
 // stations, that's a good one even on the line through two of them. Every sighting then has to

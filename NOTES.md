@@ -35,4 +35,4 @@ In 17 and 18, a true reading is right to the nearest tenth of an arcsecond, from
 - It refuses a pair as `out_of_range` if a coordinate that it uses is infinite or a NaN, or if the landmark is 2^128 m away or more. So every fix is finite.
 - `locate` says `out_of_range` ahead of any other reason if any station's coordinate is infinite or a NaN. It says so ahead of `readings_disagree` if the fix is 2^128 m or more from any station, give or take a millionth.
 - A fix's height and range come from the flatter of its pair's two sights, or the earlier if they're equally flat. Of pairs that cross equally squarely, the earliest is used, going by its first sighting and then its second.
-- Misses are measured from the position as it's given, after rounding. So true readings can get `readings_disagree` in a small survey that's tens of thousands of kilometers from the origin, where the format's steps outgrow the allowance.
+- Misses are measured from the stations as they're held, and from the position as it's given, both after rounding. So readings that are true from where the stations really stand can get `readings_disagree` on a map grid. That happens, though rarely, at an ordinary northing of 5,400 km, and nearer the origin for a pair that's only just not weak. README.md says to take a local origin off first.

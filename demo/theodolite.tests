@@ -315,3 +315,22 @@ test "a station on a map grid is put at the nearest number" {
   expect [point.east, point.north, point.height].map(x => x.to_fixed(4))
     == ["5400000.0117", "5400000.1211", "3204.1170"]
 }
+
+// The readings are true from the stations' exact millimeters, which a map grid's numbers can't
+// hold.
+test "a small survey on a map grid needs a local origin" {
+  (east, north) = (500_000_000, 5_400_000_000)
+  on_grid = [
+    seen_from((east + 7_340, north + 13_433, 1_105), angle(52, 22, 195), angle(50, 26, 92)),
+    seen_from((east + 10_197, north + 15_400, 387), angle(236, 55, 45), angle(41, 22, 279)),
+  ]
+
+  expect locate(on_grid) fails :readings_disagree
+
+  local = [
+    Sighting { ..on_grid[0], station: point_from_millimeters(7_340, 13_433, 1_105) },
+    Sighting { ..on_grid[1], station: point_from_millimeters(10_197, 15_400, 387) },
+  ]
+
+  expect is_at(locate(local), 8.226, 14.116, 2.459)
+}

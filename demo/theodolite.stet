@@ -155,7 +155,6 @@ pub fn best_pair(sightings: [Sighting]) -> (Sighting, Sighting) {
   var best = squarest_pair(sightings), least_rank = Int.max_value()
   for a in 0..sightings.size {
     for b in a + 1..sightings.size {
-      invariant is_pair_of(best, sightings)
       invariant if least_rank < quarter_turn {
         not is_weak(best)
       } else {

@@ -108,7 +108,7 @@ A misreading can still give a wrong fix, in two ways:
 - It passes if it leaves every line within the allowance. Just inside the limits of 1° and 89°, a small one can move the fix by much more than the allowance, on steep sights as at thin crossings.
 - Some misreadings can't be seen in the readings. On level ground, say, two stations may sight along the line between them. A third's bearing then meets both of theirs, even if it's a degree out.
 
-**Take a local origin off map coordinates first,** before they go to `point_from_millimeters`, and add it back to the fix. That puts each coordinate at the nearest number, but at an ordinary northing of 5,400 km the numbers are 3.9 mm apart, so a station is held up to 2 mm from where it stands. That acts like a misreading, and true readings can then get `readings_disagree`, though rarely. Just inside the limits of 1° and 89°, it can also move a fix there by meters with no warning, and it starts to matter at about 10 km from the origin.
+**Take a local origin off map coordinates first,** and add it back to the fix in whole millimeters. `point_from_millimeters` puts each coordinate at the nearest number, but at an ordinary northing of 5,400 km the numbers are 3.9 mm apart, so a station is held up to 2 mm from where it stands. That acts like a misreading, and true readings can then get `readings_disagree`, though rarely. Just inside the limits of 1° and 89°, it can also move a fix there by meters with no warning, and it starts to matter at about 10 km from the origin.
 
 ## Speed
     stet build bench/main.stet -o tmp/bench && tmp/bench

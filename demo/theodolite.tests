@@ -334,3 +334,39 @@ test "a small survey on a map grid needs a local origin" {
 
   expect is_at(locate(local), 8.226, 14.116, 2.459)
 }
+
+test "of two pairs that cross equally squarely, the earlier is used" {
+  a = from_ground(0, 100, 90 * degree)
+  b = from_ground(100, 0, 0)
+  c = seen_from((200_000, 100_010, 0), 270 * degree)
+  expect is_at(locate([a, b, c]), 100.0, 100.0, 0.0)
+  expect is_at(locate(each([c, b, a], [b, c, a])), 100.0, 100.01, 0.0)
+}
+
+test "the geometry is weak if the squarest pair diverges and only a weak pair gives a fix" {
+  first = from_ground(0, 0, 0)
+  var thin = from_ground(10, 0, angle(359, 0, 1))
+  away = from_ground(100, 100, 90 * degree)
+  expect locate([first, thin, away]) fails :weak_geometry
+  expect locate([first, away]) fails :diverging_bearings
+
+  thin.station.height = forty.nan
+  expect locate([first, thin]) fails :out_of_range
+}
+
+test "two steep sights that are passed over as a pair are each still checked" {
+  east = seen_from((100, 0, 0), 270 * degree, angle(89, 58, 512))
+  misread = seen_from((0, 100, 0), 180 * degree, angle(89, 50, 0))
+  far = from_ground(300, 300, 225 * degree, angle(35, 15, 518))
+  expect locate([east, misread, far]) fails :readings_disagree
+}
+
+test "a far spare sighting widens the allowance for every line, and can hide a blunder" {
+  misread = from_ground(0, 0, 46 * degree)
+  east = from_ground(10, 0, 315 * degree)
+  north = from_ground(5, 15, 180 * degree)
+  expect locate([misread, east, north]) fails :readings_disagree
+
+  far = from_ground(5, 5005, 180 * degree)
+  expect is_at(locate([misread, east, north, far]), 5.087, 4.913, 0.0)
+}

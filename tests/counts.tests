@@ -115,3 +115,7 @@ test "a count of up to 100 million comes back unchanged" (seed: Int) {
     }
   }
 }
+
+test "a count in the billions may not come back unchanged" {
+  expect forty.from_count(5_400_000_123, 1000).round_to_count(1000) == 5_400_000_121
+}

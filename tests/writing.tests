@@ -27,6 +27,13 @@ test fixed {
 
 expect "{number("499.9999998")}" == "0x1.f3fffffcp+8"
 
+test "a tie goes to the same even number as an integer, as a count and at 0 places" {
+  (text, even) = each(("-6.5", -6), ("-7.5", -8), ("0.5", 0))
+  expect number(text).round_to_int() == even
+  expect number(text).round_to_count(1) == even
+  expect fixed(text, 0) == "{even}"
+}
+
 test "places run from 0 to 300" {
   expect [-1, 0, 300, 301].map(count => Places.of(count) is not none) == [false, true, true, false]
 }

@@ -4,7 +4,7 @@
 import math { tau }
 import random { Rng }
 import ./measure { Errors, widened }
-import ./theodolite { Elevation, Fix, Point, Sighting }
+import ./theodolite { Elevation, Fix, Pair, Point, Sighting }
 import ./trig
 
 // A true position, in meters.
@@ -40,7 +40,7 @@ pub fn run(landmark_count: Size, seed: Int) -> Report {
       continue
     }
 
-    (first, second) = theodolite.best_pair(sightings)
+    Pair { first, second } = theodolite.best_pair(sightings) else panic("a pair gave the fix")
     report.misses.add(distance(place_of(fix.position), truth))
     report.arithmetic.add(distance(place_of(fix.position), intersection(first, second)))
     if report.examples.size < 5 { report.examples.push(Landmark { truth, fix }) }

@@ -58,7 +58,7 @@ pub fn locate(sightings: [Sighting]) -> Fix {
   }
 
   claim if fails NoFix.parallel_bearings or fails NoFix.diverging_bearings {
-    are_all_refused(sightings, sightings.size)
+    are_all_refused(sightings)
   }
 
   claim if succeeds { is_from_a_usable_pair(result, sightings) }

@@ -25,19 +25,19 @@ pub fn fixes_agree(edit rng: Rng) -> Bool {
 }
 
 // Made-up sightings seldom agree, so their fix is compared even where `locate` goes on to refuse
-// it. That includes the fix from a weak pair.
+// it. So is the fix from every pair, even one that's weak.
 fn fix_agrees(sightings: [Sighting]) -> Bool {
-  (first, second) = theodolite.best_pair(sightings)
-  tuned = described(theodolite.triangulate(first, second)) catch reason { "{reason}" }
-  untuned = described(plain.best_fix(sightings)) catch reason {
-    if reason is :weak_geometry {
-      described(plain.triangulate(first, second)) catch _ { return false }
-    } else {
-      "{reason}"
-    }
-  }
+  tuned = described(theodolite.best_fix(sightings)) catch reason { "{reason}" }
+  untuned = described(plain.best_fix(sightings)) catch reason { "{reason}" }
+  tuned == untuned
+    and sightings.all(first => sightings.all(second => crossing_agrees(first, second)))
+    and sight_lines.find_wrong_answer(sightings) is none
+}
 
-  tuned == untuned and sight_lines.find_wrong_answer(sightings) is none
+fn crossing_agrees(first: Sighting, second: Sighting) -> Bool {
+  tuned = described(theodolite.triangulate(first, second)) catch reason { "{reason}" }
+  untuned = described(plain.triangulate(first, second)) catch reason { "{reason}" }
+  tuned == untuned
 }
 
 fn described(fix: Fix) -> Text {

@@ -1,4 +1,5 @@
-// Choosing the pair of sightings that `locate` goes by.
+// Choosing the pair of sightings that `locate` goes by. It's the squarest usable pair, which means
+// one that gives a fix and isn't weak.
 
 part of theodolite
 
@@ -7,92 +8,104 @@ part of theodolite
 const least_crossing = quarter_turn / 90
 const steepest_sight = quarter_turn * 89 / 90
 
-// The fix from `best_pair`. That's nearly always the squarest, so trying it first saves the search.
-inline fn best_fix(sightings: [Sighting]) -> Fix {
-  require sightings.size >= 2
-  claim if fails and not fails NoFix.weak_geometry { are_all_refused(sightings, sightings.size) }
+// Two sightings, in the order that `triangulate` is given them.
+pub data Pair { first: Sighting, second: Sighting }
 
-  fix_from(squarest_pair(sightings)) catch _ { fix_from(best_pair(sightings)) }
+// The fix from `best_pair`, before the sight lines are checked. If no pair is usable, the geometry
+// is weak so long as a weak one gives a fix. Otherwise the reason is the squarest pair's.
+pub inline fn best_fix(sightings: [Sighting]) -> Fix {
+  require sightings.size >= 2
+  claim if fails and not fails NoFix.weak_geometry { are_all_refused(sightings) }
+  claim if succeeds { is_from_a_usable_pair(result, sightings) }
+  claim (fails NoFix.weak_geometry) == has_only_weak_fixes(sightings)
+
+  // The squarest of all is nearly always usable, and it's found without crossing any bearings.
+  squarest = squarest_pair(sightings, _ => true) else panic("two sightings make a pair")
+  if squarest.usable_fix() is some(fix) { return fix }
+
+  if best_pair(sightings) is some(pair) { return triangulate(pair.first, pair.second) }
+  if has_weak_fix(sightings) { fail NoFix.weak_geometry }
+  triangulate(squarest.first, squarest.second)  // No pair gives a fix, so this fails.
 }
 
-// A weak pair is crossed too, since one that gives no fix keeps its own reason.
-inline fn fix_from(pair: (Sighting, Sighting)) -> Fix {
-  fix = triangulate(pair.0, pair.1)
-  if is_weak(pair) { fail NoFix.weak_geometry }
-  fix
+// The pair that `locate` goes by. It's none if no pair is usable.
+pub fn best_pair(sightings: [Sighting]) -> Pair? {
+  claim if result is some(pair) {
+    is_pair_of(pair, sightings) and not is_passed_over(pair)
+  } else {
+    are_all_passed_over(sightings)
+  }
+
+  squarest_pair(sightings, pair => pair.usable_fix() is not none)
 }
 
-// The two sightings that `locate` goes by. They're the pair of least rank that gives a fix, or the
-// squarest of all if none does.
-pub fn best_pair(sightings: [Sighting]) -> (Sighting, Sighting) {
-  require sightings.size >= 2
-  claim gives_fix(result) or are_all_refused(sightings, sightings.size)
-  claim is_pair_of(result, sightings)
-  claim are_all_passed_over(sightings, sightings.size)
-    or (gives_fix(result) and not is_weak(result))
+// Of the pairs that qualify, the one that crosses most squarely, or the earliest in a tie.
+inline fn squarest_pair(sightings: [Sighting], qualifies: pure fn(Pair) -> Bool) -> Pair? {
+  claim if result is some(pair) {
+    is_pair_of(pair, sightings) and qualifies(pair)
+  } else {
+    none_qualifies(sightings, sightings.size, qualifies)
+  }
 
-  var best = squarest_pair(sightings), least_rank = Int.max_value()
+  // The best is kept as two references, since copying pairs would slow the usual case.
+  var best: (read Sighting, read Sighting)? = none, least_skew = Int.max_value()
   for a in 0..sightings.size {
     for b in a + 1..sightings.size {
-      invariant if least_rank < quarter_turn {
-        not is_weak(best)
+      invariant if best is some((one, other)) {
+        is_pair_of(flatter_first(one, other), sightings) and qualifies(flatter_first(one, other))
       } else {
-        are_all_passed_over(sightings, a)
-          and every k in a + 1..b { is_passed_over(flatter_first(sightings[a], sightings[k])) }
+        least_skew == Int.max_value()
+          and none_qualifies(sightings, a, qualifies)
+          and every k in a + 1..b { not qualifies(flatter_first(sightings[a], sightings[k])) }
       }
 
-      invariant if least_rank < Int.max_value() {
-        gives_fix(best)
-      } else {
-        are_all_refused(sightings, a)
-          and every k in a + 1..b { not gives_fix(flatter_first(sightings[a], sightings[k])) }
+      pair_skew = skew(sightings[a].bearing, sightings[b].bearing)
+      if pair_skew < least_skew and qualifies(flatter_first(sightings[a], sightings[b])) {
+        (best, least_skew) = ((sightings[a], sightings[b]), pair_skew)
       }
+    }
+  }
 
+  (a, b) = try best
+  flatter_first(a, b)
+}
+
+fn has_weak_fix(sightings: [Sighting]) -> Bool {
+  claim if are_all_passed_over(sightings) { result == not are_all_refused(sightings) }
+
+  any a in 0..sightings.size {
+    any b in a + 1..sightings.size {
       pair = flatter_first(sightings[a], sightings[b])
-      candidate = rank(pair)
-      if candidate < least_rank and gives_fix(pair) { (best, least_rank) = (pair, candidate) }
+      pair.is_weak() and pair.gives_fix()
     }
   }
-
-  best
-}
-
-inline fn squarest_pair(sightings: [Sighting]) -> (Sighting, Sighting) {
-  require sightings.size >= 2
-  claim is_pair_of(result, sightings)
-
-  var first = 0, second = 1, least_skew = Int.max_value()
-  for a in 0..sightings.size {
-    for b in a + 1..sightings.size {
-      candidate = skew(sightings[a].bearing, sightings[b].bearing)
-      if candidate < least_skew { (first, second, least_skew) = (a, b, candidate) }
-    }
-  }
-
-  flatter_first(sightings[first], sightings[second])
-}
-
-fn gives_fix(pair: (Sighting, Sighting)) -> Bool {
-  _ = triangulate(pair.0, pair.1) catch _ { return false }
-  true
 }
 
 // A steep sight would magnify any error in the distance, so the flatter one gives the height.
-inline fn flatter_first(a: Sighting, b: Sighting) -> (Sighting, Sighting) {
-  if b.elevation.abs() < a.elevation.abs() { (b, a) } else { (a, b) }
+inline fn flatter_first(a: Sighting, b: Sighting) -> Pair {
+  if b.elevation.abs() < a.elevation.abs() {
+    Pair { first: b, second: a }
+  } else {
+    Pair { first: a, second: b }
+  }
 }
 
-// Squarer pairs come first, but a weak one comes after every other.
-inline fn rank(pair: (Sighting, Sighting)) -> Int {
-  if is_weak(pair) { quarter_turn } else { skew(pair.0.bearing, pair.1.bearing) }
+// It's none if the pair is weak or gives no fix.
+inline fn Pair.usable_fix(self) -> Fix? {
+  if @is_weak() { return none }
+  triangulate(@first, @second) catch _ { return none }
 }
 
-// Whether a pair's bearings are too near parallel or opposite, or its sights are both too steep,
-// for its readings to settle a position.
-inline fn is_weak(pair: (Sighting, Sighting)) -> Bool {
-  (a, b) = pair
-  quarter_turn - skew(a.bearing, b.bearing) < least_crossing
-    or min(a.elevation.abs(), b.elevation.abs()) > steepest_sight
+fn Pair.gives_fix(self) -> Bool {
+  _ = triangulate(@first, @second) catch _ { return false }
+  true
+}
+
+// Whether the bearings are too near parallel or opposite, or the sights are both too steep, for the
+// readings to settle a position.
+inline fn Pair.is_weak(self) -> Bool {
+  quarter_turn - skew(@first.bearing, @second.bearing) < least_crossing
+    or min(@first.elevation.abs(), @second.elevation.abs()) > steepest_sight
 }
 
 // How far two bearings are from crossing at a right angle.

@@ -58,31 +58,33 @@ pub fn random_landmark(edit rng: Rng) -> Place {
   }
 }
 
+// There's one from each station, unless the landmark is straight above or below it.
 pub fn sightings_of(landmark: Place) -> List<Sighting> {
-  stations.filter_map(station => sight(station, landmark))
+  stations.filter_map(((east, north, height)) => {
+    place = Place { east: F64(east), north: F64(north), height: F64(height) } / 1000.0
+    sight(theodolite.point_from_millimeters(east, north, height), landmark - place)
+  })
 }
 
-// What the circles read, to the nearest count. It's none for a landmark that's straight overhead or
-// underfoot, which it can only be for one station.
-fn sight(station: (Int, Int, Int), landmark: Place) -> Sighting? {
-  (east, north, height) = station
-  offset = landmark - Place { east: F64(east), north: F64(north), height: F64(height) } / 1000.0
+// What the circles read for a landmark at this offset from the station. It's none for one that's
+// straight overhead or underfoot.
+pub fn sight(station: Point, offset: Place) -> Sighting? {
   Sighting {
-    station: theodolite.point_from_millimeters(east, north, height),
+    station,
     bearing: trig.wrapped(counts(offset.east.atan2(offset.north))),
     elevation: try Elevation.of(counts(offset.height.atan2(offset.east.hypot(offset.north)))),
   }
 }
 
 // An angle as the circles read it, to the nearest tenth of an arcsecond.
-pub fn counts(radians: F64) -> Int {
+fn counts(radians: F64) -> Int {
   (radians / tau * F64(trig.full_turn)).round().to_int() else panic("it's at most half a turn")
 }
 
 // The point on the first sight line that lies in the second one's vertical plane.
 pub fn intersection(first: Sighting, second: Sighting) -> Place {
-  along = direction(first)
-  across = direction(second)
+  along = ground_step(first)
+  across = ground_step(second)
   baseline = place_of(second.station) - place_of(first.station)
   reach = (baseline.east * across.north - baseline.north * across.east)
     / (along.east * across.north - along.north * across.east)
@@ -90,7 +92,8 @@ pub fn intersection(first: Sighting, second: Sighting) -> Place {
   place_of(first.station) + along * reach
 }
 
-fn direction(sighting: Sighting) -> Place {
+// The step along a sight line that covers one meter of ground.
+fn ground_step(sighting: Sighting) -> Place {
   bearing = measure.radians(sighting.bearing)
   Place {
     east: bearing.sin(),

@@ -7,13 +7,13 @@ test "any survey fixes every landmark to within a centimeter" (seed: Int) {
 
 test "a landmark right above a station is fixed from the other two" {
   truth = Place { east: 0.0, north: 0.0, height: 250.0 }
-  sightings = stations.filter_map(station => sight(station, truth))
+  sightings = sightings_of(truth)
   expect sightings.size == 2
   expect distance(place_of(theodolite.locate(sightings).position), truth) < 0.01
 }
 
 test "a tall landmark beside a station gets its height from a flatter sight" {
   truth = Place { east: 0.3, north: -0.2, height: 300.0 }
-  fix = theodolite.locate(stations.filter_map(station => sight(station, truth)))
+  fix = theodolite.locate(sightings_of(truth))
   expect distance(place_of(fix.position), truth) < 0.01
 }

@@ -1,12 +1,13 @@
 // Checks the theodolite's refusals and fixes against the geometry, as it's worked out in 64-bit
 // floats.
 
-import forty { Float40 }
+import forty
 import random { Rng }
 import ../demo/measure { radians, widened }
 import ../demo/survey
-import ../demo/theodolite { Elevation, Point, Sighting }
-import ../demo/trig { Angle, full_turn, quarter_turn }
+import ../demo/theodolite { Point, Sighting }
+import ../demo/trig { Angle, full_turn }
+import ./geometry { hard_elevation, narrowed }
 
 // Tries two sightings, and describes them if the theodolite shouldn't have answered as it did.
 pub fn find_misjudgment(edit rng: Rng) -> Text? {
@@ -27,7 +28,7 @@ pub fn find_wrong_fix(edit rng: Rng) -> Text? {
   if not has_fix(level, second) { return none }  // `find_misjudgment` checks those.
 
   length = baseline(level, second)
-  var first = Sighting { ..level, elevation: elevation(edit rng) }
+  var first = Sighting { ..level, elevation: hard_elevation(edit rng) }
   first.station.height = narrowed(length * (rng.float() - 0.5))
   truth = survey.intersection(first, second)
   range = survey.distance(truth, survey.place_of(first.station))
@@ -99,23 +100,6 @@ fn bearing(edit rng: Rng, heading: Angle) -> Angle {
   trig.wrapped(heading + rng.below(2) * (full_turn / 2) + rng.below(2) * rng.between(-2, 2))
 }
 
-// Some are within a few counts of straight up or down.
-pub fn elevation(edit rng: Rng) -> Elevation {
-  steepest = quarter_turn - 1
-  if rng.below(4) > 0 { return rng.between(-steepest, steepest) }
-  (steepest - rng.below(5)) * (2 * rng.below(2) - 1)
-}
-
 fn station(east: F64, north: F64) -> Point {
   Point { east: narrowed(east), north: narrowed(north), height: forty.zero }
-}
-
-pub fn narrowed(x: F64) -> Float40 {
-  size = if x.abs() < widened(forty.smallest_normal) {
-    forty.from_bits(u64((x.abs() / widened(forty.smallest)).to_int() else panic("it's under 2^30")))
-  } else {
-    forty.from_bits((x.abs().bits() >> 22) - ((1023 - 255) << 30))
-  }
-
-  if x < 0.0 { size.neg() } else { size }
 }

@@ -2,11 +2,10 @@
 // 64-bit geometry says whether the sight lines pass near enough for it to be given.
 
 import random { Rng }
-import ../demo/measure { radians }
 import ../demo/survey { Place, distance, place_of }
 import ../demo/theodolite { Fix, NoFix, Point, Sighting }
 import ../demo/trig { Angle, full_turn }
-import ./bearings { narrowed }
+import ./geometry { allowance, farthest_station, hard_elevation, point_at, unit_vector }
 import ./plain_theodolite as plain
 
 // A fix is held as its bits.
@@ -51,31 +50,13 @@ fn right_answers(sightings: [Sighting]) -> List<Answer> {
   answers
 }
 
-// The distance from a place to the farthest station.
-pub fn farthest_station(sightings: [Sighting], place: Place) -> F64 {
-  distances = sightings.map(sighting => distance(place, place_of(sighting.station)))
-  distances.max() else panic("there are two sightings or more")
-}
-
-pub fn allowance(farthest: F64) -> F64 { 0.02 + farthest / 10_000.0 }
-
 // How far a place is from the nearest point of a sight line, which only runs forward.
 fn miss(sighting: Sighting, place: Place) -> F64 {
   station = place_of(sighting.station)
-  along = direction(sighting.bearing, sighting.elevation)
+  along = unit_vector(sighting.bearing, sighting.elevation)
   offset = place - station
   ahead = offset.east * along.east + offset.north * along.north + offset.height * along.height
   distance(offset, along * max(ahead, 0.0))
-}
-
-// This is one meter long.
-pub fn direction(bearing: Int, elevation: Int) -> Place {
-  level = radians(elevation).cos()
-  Place {
-    east: radians(bearing).sin() * level,
-    north: radians(bearing).cos() * level,
-    height: radians(elevation).sin(),
-  }
 }
 
 // Two to six sightings of one landmark, of which up to two are spoiled. The survey is from a
@@ -103,15 +84,11 @@ pub fn hard_survey(edit rng: Rng) -> List<Sighting> {
 fn true_sighting(edit rng: Rng, landmark: Place, size: F64) -> Sighting {
   is_round = rng.below(2) == 0
   bearing: Angle = if is_round { rng.below(8) * (full_turn / 8) } else { rng.below(full_turn) }
-  elevation = if is_round {
-    rng.between(-1, 1) * (full_turn / 8)
-  } else {
-    bearings.elevation(edit rng)
-  }
+  elevation = if is_round { rng.between(-1, 1) * (full_turn / 8) } else { hard_elevation(edit rng) }
 
   range = size * rng.float() * if rng.below(8) == 0 { 1e-4 } else { 1.0 }
   Sighting {
-    station: point_at(landmark - direction(bearing, elevation) * range),
+    station: point_at(landmark - unit_vector(bearing, elevation) * range),
     bearing,
     elevation,
   }
@@ -123,7 +100,7 @@ fn spoil(edit rng: Rng, edit sighting: Sighting, allowed: F64) {
   match rng.below(6) {
     0 => sighting.bearing = rng.below(full_turn)
     1 => sighting.bearing = trig.wrapped(sighting.bearing + full_turn / 2)
-    2 => sighting.elevation = bearings.elevation(edit rng)
+    2 => sighting.elevation = hard_elevation(edit rng)
     else => {
       step = any_direction(edit rng) * allowed * (0.98 + 0.2 * rng.float())
       sighting.station = point_at(place_of(sighting.station) + step)
@@ -131,8 +108,4 @@ fn spoil(edit rng: Rng, edit sighting: Sighting, allowed: F64) {
   }
 }
 
-fn any_direction(edit rng: Rng) -> Place { direction(rng.below(full_turn), rng.below(full_turn)) }
-
-pub fn point_at(place: Place) -> Point {
-  Point { east: narrowed(place.east), north: narrowed(place.north), height: narrowed(place.height) }
-}
+fn any_direction(edit rng: Rng) -> Place { unit_vector(rng.below(full_turn), rng.below(full_turn)) }

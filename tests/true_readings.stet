@@ -2,10 +2,10 @@
 // pair it should use, or which it should refuse.
 
 import random { Rng }
-import ../demo/survey { Place, counts, distance, place_of }
-import ../demo/theodolite { Elevation, Point, Sighting }
+import ../demo/survey { Place, distance, place_of, sight }
+import ../demo/theodolite { Sighting }
 import ../demo/trig { full_turn, quarter_turn }
-import ./sight_lines { allowance, direction, farthest_station, point_at }
+import ./geometry { allowance, farthest_station, point_at, unit_vector }
 
 const degree = full_turn / 360
 
@@ -40,25 +40,16 @@ pub fn true_survey(edit rng: Rng) -> TrueSurvey {
 
   var sightings = List<Sighting>()
   while sightings.size < count {
-    along = direction(heading + turn(edit rng), elevation(edit rng))
+    along = unit_vector(heading + turn(edit rng), tilt(edit rng))
     range = if rng.below(4) == 0 { any_length(edit rng) } else { size * (0.5 + rng.float()) }
     station = point_at(landmark - along * range)
-    if is_in_limits(place_of(station)) and sight(station, landmark) is some(sighting) {
+    place = place_of(station)
+    if is_in_limits(place) and sight(station, landmark - place) is some(sighting) {
       sightings.push(sighting)
     }
   }
 
   TrueSurvey { landmark, sightings }
-}
-
-// It's none for a landmark that's straight overhead or underfoot.
-fn sight(station: Point, landmark: Place) -> Sighting? {
-  offset = landmark - place_of(station)
-  Sighting {
-    station,
-    bearing: trig.wrapped(counts(offset.east.atan2(offset.north))),
-    elevation: try Elevation.of(counts(offset.height.atan2(offset.east.hypot(offset.north)))),
-  }
 }
 
 fn is_in_limits(place: Place) -> Bool {
@@ -74,7 +65,8 @@ fn turn(edit rng: Rng) -> Int {
   }
 }
 
-fn elevation(edit rng: Rng) -> Int {
+// Half are nearly straight up or down.
+fn tilt(edit rng: Rng) -> Int {
   if rng.below(2) == 0 { return rng.between(-quarter_turn, quarter_turn) }
   either_sign(edit rng) * (quarter_turn - small_angle(edit rng))
 }

@@ -1,4 +1,5 @@
 import random
+import ./sight_lines
 
 test "true readings never disagree, and any fix from them is near the landmark" (seed: Int) {
   var rng = random.new(seed)

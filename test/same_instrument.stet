@@ -14,7 +14,7 @@ fn batch_agrees(batch: Int) -> Bool {
 
   var rng = random.stream(5, batch)
   for _ in 0..2000 {
-    if not instrument.fixes_agree(edit rng) { return false }
+    if instrument.find_wrong_fix(edit rng) is not none { return false }
   }
 
   true

@@ -3,8 +3,9 @@
 import forty { Float40 }
 import random { Rng }
 import ../demo/survey
-import ../demo/theodolite { Fix, Point, Sighting }
+import ../demo/theodolite { Point, Sighting }
 import ../demo/trig { Angle, full_turn, quarter_turn }
+import ./outcome { outcome_of }
 import ./plain_theodolite as plain
 import ./samples
 import ./sight_lines
@@ -17,31 +18,34 @@ pub fn angle_agrees(angle: Angle) -> Bool {
   )
 }
 
-// Tries a landmark of the survey, and then some sightings that no survey would give.
-pub fn fixes_agree(edit rng: Rng) -> Bool {
+// Tries a landmark of the survey, and then some sightings that no survey would give. It describes
+// the first that the two instruments differ on.
+pub fn find_wrong_fix(edit rng: Rng) -> Text? {
   real = survey.sightings_of(survey.random_landmark(edit rng))
   made_up = List.filled_by(rng.between(2, 5), _ => any_sighting(edit rng))
-  fix_agrees(real) and fix_agrees(made_up)
+  find_difference(real) else find_difference(made_up)
 }
 
 // Made-up sightings seldom agree, so their fix is compared even where `locate` goes on to refuse
 // it. So is the fix from every pair, even one that's weak.
-fn fix_agrees(sightings: [Sighting]) -> Bool {
-  tuned = described(theodolite.best_fix(sightings)) catch reason { "{reason}" }
-  untuned = described(plain.best_fix(sightings)) catch reason { "{reason}" }
-  tuned == untuned
-    and sightings.all(first => sightings.all(second => crossing_agrees(first, second)))
-    and sight_lines.find_wrong_answer(sightings) is none
-}
+fn find_difference(sightings: [Sighting]) -> Text? {
+  for first in sightings {
+    for second in sightings {
+      actual = outcome_of(() => theodolite.triangulate(first, second))
+      expected = outcome_of(() => plain.triangulate(first, second))
+      if actual != expected {
+        return "{first} and {second} gave {actual}, and not {expected}"
+      }
+    }
+  }
 
-fn crossing_agrees(first: Sighting, second: Sighting) -> Bool {
-  tuned = described(theodolite.triangulate(first, second)) catch reason { "{reason}" }
-  untuned = described(plain.triangulate(first, second)) catch reason { "{reason}" }
-  tuned == untuned
-}
+  actual = outcome_of(() => theodolite.best_fix(sightings))
+  expected = outcome_of(() => plain.best_fix(sightings))
+  if actual != expected {
+    return "the best pair of {sightings} gave {actual}, and not {expected}"
+  }
 
-fn described(fix: Fix) -> Text {
-  "{[fix.position.east, fix.position.north, fix.position.height, fix.range].map(x => x.bits())}"
+  sight_lines.find_wrong_answer(sightings)
 }
 
 fn any_sighting(edit rng: Rng) -> Sighting {

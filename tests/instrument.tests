@@ -4,14 +4,14 @@ import ./exact
 
 test "any angle gets the plain sine and cosine" (angle: Angle) { expect angle_agrees(angle) }
 
-test "so do the angles around each eighth of a turn" {
+test "the angles around each eighth of a turn get the plain sine and cosine" {
   middle = each(0..8) * full_turn / 8
   for offset in -200..=200 { expect angle_agrees(trig.wrapped(middle + offset)) }
 }
 
 test "any sightings get the plain fix, or the same refusal" (seed: Int) {
   var rng = random.new(seed)
-  for _ in 0..10 { expect fixes_agree(edit rng) }
+  for _ in 0..10 { expect find_wrong_fix(edit rng) is none }
 }
 
 test "each coordinate of a station is the exact one rounded once" (seed: Int) {

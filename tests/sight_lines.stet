@@ -3,34 +3,23 @@
 
 import random { Rng }
 import ../demo/survey { Place, distance, place_of }
-import ../demo/theodolite { Fix, NoFix, Point, Sighting }
+import ../demo/theodolite { Point, Sighting }
 import ../demo/trig { Angle, full_turn }
 import ./geometry { allowance, farthest_station, hard_elevation, point_at, unit_vector }
+import ./outcome { Outcome, fixed, outcome_of }
 import ./plain_theodolite as plain
-
-// A fix is held as its bits.
-type Answer = fixed([u64; 4]) | refused(NoFix)
 
 // Describes these sightings if the theodolite shouldn't have answered as it did.
 pub fn find_wrong_answer(sightings: [Sighting]) -> Text? {
-  answer = answer_to(sightings)
+  answer = outcome_of(() => theodolite.locate(sightings))
   right = right_answers(sightings)
   if right.has(answer) { return none }
   "{sightings} gave {answer}, and not one of {right}"
 }
 
-fn answer_to(sightings: [Sighting]) -> Answer {
-  fixed(theodolite.locate(sightings)) catch reason { Answer.refused(reason) }
-}
-
-fn fixed(fix: Fix) -> Answer {
-  Point { east, north, height } = fix.position
-  :fixed([east.bits(), north.bits(), height.bits(), fix.range.bits()])
-}
-
 // There's just one, unless a miss is within a thousandth of the allowance, or a distance is within
 // a millionth of its limit.
-fn right_answers(sightings: [Sighting]) -> List<Answer> {
+fn right_answers(sightings: [Sighting]) -> List<Outcome> {
   for sighting in sightings {
     Point { east, north, height } = sighting.station
     if not [east, north, height].all(x => x.is_finite()) { return [:refused(:out_of_range)] }
@@ -42,7 +31,7 @@ fn right_answers(sightings: [Sighting]) -> List<Answer> {
   misses = sightings.map(sighting => miss(sighting, place) / allowance(farthest))
   reach = farthest / F64(2).powi(128)
 
-  var answers = List<Answer>()
+  var answers = List<Outcome>()
   if reach >= 1.0 - 1e-6 { answers.push(:refused(:out_of_range)) }
   if reach > 1.0 + 1e-6 { return answers }
   if misses.any(share => share >= 0.999) { answers.push(:refused(:readings_disagree)) }

@@ -1,20 +1,10 @@
 // Checks ten million prepared polynomials against Horner's rule.
 
-import parallel
-import random
+import ../tests/batches { Draws, check_drawn }
 import ../tests/series
 
-const batch_count = 100
-const batch_size = 100_000
-
-fn count_wrong(batch: Int) -> Int {
-  var rng = random.stream(5, batch), wrong = 0
-  for _ in 0..batch_size { wrong += Int(not series.random_series_agrees(edit rng)) }
-  wrong
-}
+const draws: Draws = Draws { seed: 5, batch_count: 100, batch_size: 100_000 }
 
 fn main() -> u8 {
-  wrong = parallel.map(List.filled_by(batch_count, batch => batch), count_wrong).sum()
-  Console.print("{wrong} of {(batch_count * batch_size).with_commas()} polynomials are wrong")
-  u8(wrong > 0)
+  u8(not check_drawn("polynomials", draws, series.find_wrong_value))
 }

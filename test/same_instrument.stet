@@ -1,28 +1,24 @@
 // Compares the instrument with its plain version on every angle, and on 400,000 sets of sightings.
 
-import parallel
-import random
 import ../demo/trig { full_turn }
+import ../tests/batches { Draws, check, check_drawn }
 import ../tests/instrument
 
 const batch_count = 100
 
-fn batch_agrees(batch: Int) -> Bool {
+// Each draw is two sets of sightings.
+const draws: Draws = Draws { seed: 5, batch_count, batch_size: 2000 }
+
+fn find_wrong_angle(batch: Int) -> Text? {
   for angle in batch..full_turn by batch_count {
-    if not instrument.angle_agrees(angle) { return false }
+    if not instrument.angle_agrees(angle) { return "the sine or cosine of {angle} differs" }
   }
 
-  var rng = random.stream(5, batch)
-  for _ in 0..2000 {
-    if instrument.find_wrong_fix(edit rng) is not none { return false }
-  }
-
-  true
+  none
 }
 
 fn main() -> u8 {
-  batches = List.filled_by(batch_count, batch => batch)
-  wrong = parallel.map(batches, batch_agrees).count(agrees => not agrees)
-  Console.print("{wrong} of {batch_count} batches disagree with the plain instrument")
-  u8(wrong > 0)
+  angles_pass = check("angles", batch_count, find_wrong_angle)
+  sightings_pass = check_drawn("sightings", draws, instrument.find_wrong_fix)
+  u8(not (angles_pass and sightings_pass))
 }

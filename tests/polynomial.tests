@@ -29,5 +29,5 @@ test "edge cases go by Horner's rule" {
 
 test "a series goes by Horner's rule" (seed: Int) {
   var rng = random.new(seed)
-  for _ in 0..20 { expect series.random_series_agrees(edit rng) }
+  for _ in 0..20 { expect series.find_wrong_value(edit rng) is none }
 }

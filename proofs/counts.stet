@@ -54,9 +54,9 @@ proof fn small_product_is_rounded(x: Float40, scale: Int, count: Int) {
   spec product = x.significand * scale
 
   require distance > 0, 1 <= scale < 1 << 63
-  require is_nearest_multiple(count, 1 << min(distance, 95), product)
+  require is_nearest_whole(count, product, 1 << min(distance, 95))
 
-  claim is_nearest_multiple(count, unit(0), value(x) * scale)
+  claim is_nearest_whole(count, value(x) * scale, unit(0))
   claim has_a_count(x, scale) == (-(1 << 63) <= count < 1 << 63)
 
   value_of_fields(x)
@@ -64,7 +64,7 @@ proof fn small_product_is_rounded(x: Float40, scale: Int, count: Int) {
     unit_of_sum(-distance, distance)
 
     // Past 95 places the count is 0, however long the shift is.
-    prove is_nearest_multiple(count, 1 << distance, product)
+    prove is_nearest_whole(count, product, 1 << distance)
   }
 }
 

@@ -40,7 +40,7 @@ proof fn nearest_integer_is_right(n: Int, x: Float40) {
 
   require x.binade <= unit_binade, miss < half_step or (miss == half_step and n % 2 == 0)
 
-  claim fits_an_int(x), is_nearest_integer(n, x)
+  claim fits_an_int(x), is_nearest_whole(n, value(x), unit(0))
 
   term_is_bracketed(x, unit_binade)
 }

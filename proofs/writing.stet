@@ -80,7 +80,7 @@ proof fn count_is_nearest(x: Float40, places: Int, halves: Int, is_inexact: Bool
   require is_floor(halves, is_inexact, x.magnitude() * power(twos, places), power(-twos, -places))
   require count == halves / 2 + Int(halves % 2 == 1 and (is_inexact or halves / 2 % 2 == 1))
 
-  claim is_nearest_count(count, value(x).abs() * pow10(places))
+  claim is_nearest_whole(count, value(x).abs() * pow10(places), unit(0))
 
   value_of_fields(x)
   unit_of_sum(twos - 1, 1)
@@ -97,7 +97,7 @@ proof fn count_is_nearest(x: Float40, places: Int, halves: Int, is_inexact: Bool
 }
 
 proof fn count_has_378_digits(x: Float40, places: Places, count: Int) {
-  require x.is_finite(), is_nearest_count(count, value(x).abs() * pow10(places))
+  require x.is_finite(), is_nearest_whole(count, value(x).abs() * pow10(places), unit(0))
   claim count < pow10(378), fits_wide(count)
 
   values_are_in_order(x.unsigned_bits(), infinity_bits)

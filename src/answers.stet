@@ -61,17 +61,6 @@ spec fn is_whole_part(n: Int, x: Float40) -> Bool {
   0 <= with_sign(x.is_sign_negative(), value(x) - n * unit(0)) < unit(0)
 }
 
-spec fn is_nearest_integer(n: Int, x: Float40) -> Bool {
-  miss = 2 * (value(x) - n * unit(0)).abs()
-  miss < unit(0) or (miss == unit(0) and n % 2 == 0)
-}
-
-// Whether count * step is the nearest multiple of a step, with ties to even.
-spec fn is_nearest_multiple(count: Int, step: Int, exact: Int) -> Bool {
-  miss = 2 * (exact - count * step).abs()
-  miss < step or (miss == step and count % 2 == 0)
-}
-
 // It's the rounded count that has to fit. A tie at either end goes to 2^63 or -2^63, which are
 // even.
 spec fn has_a_count(x: Float40, scale: Int) -> Bool {

@@ -29,7 +29,7 @@ pub fn from_count(count: Int, scale: Scale) -> Float40 {
 // or if that count doesn't fit an Int.
 pub fn Float40.round_to_count(self, scale: Scale) -> Int? {
   claim (result is not none) == has_a_count(self, scale)
-  claim if result is some(count) { is_nearest_multiple(count, unit(0), value(self) * scale) }
+  claim if result is some(count) { is_nearest_whole(count, value(self) * scale, unit(0)) }
 
   // The product has 31 to 94 bits. So no count fits if it's shifted left more than 33 places, as
   // it would be for an infinity or a NaN. And it's under a half once it's shifted right 95.
@@ -48,7 +48,7 @@ pub fn Float40.round_to_count(self, scale: Scale) -> Int? {
 // Shifts right, and rounds to the nearest, with ties to even.
 inline fn shift_to_even(product: i128, distance: Int) -> i128 {
   require 1 <= distance <= 95, -(1 << 94) < product < 1 << 94
-  claim is_nearest_multiple(result, 1 << distance, product)
+  claim is_nearest_whole(result, product, 1 << distance)
 
   half = i128(1) << (distance - 1)
   (product + half - 1 + ((product >> distance) & 1)) >> distance

@@ -48,7 +48,7 @@ pub inline fn Float40.to_int(self) -> Int? {
 // if the answer doesn't fit an Int.
 pub inline fn Float40.round_to_int(self) -> Int? {
   claim (result is not none) == fits_an_int(self)
-  claim if result is some(n) { is_nearest_integer(n, self) }
+  claim if result is some(n) { is_nearest_whole(n, value(self), unit(0)) }
 
   if @binade > unit_binade { return @large_to_int() }
 

@@ -75,6 +75,13 @@ internal spec fn is_rounded(x: Float40, exact: Int) -> Bool {
   is_nearest(x.unsigned_bits(), exact.abs()) and (exact == 0 or x.is_sign_negative() == (exact < 0))
 }
 
+// Whether n is the nearest whole number to top / bottom, with ties to even. With `unit(0)` for the
+// bottom, that's the nearest to a value in grains.
+spec fn is_nearest_whole(n: Int, top: Int, bottom: Int) -> Bool {
+  miss = 2 * (top - n * bottom).abs()
+  miss < bottom or (miss == bottom and n % 2 == 0)
+}
+
 // Whether word * 2^exponent is an exact answer, or else ends in a sticky bit for what it leaves
 // out.
 spec fn stands_for(word: Int, exponent: Int, exact: Int) -> Bool {

@@ -97,12 +97,6 @@ spec fn special_text(x: Float40) -> [u8] {
   if x.is_nan() { "nan" } else if x.is_sign_negative() { "-inf" } else { "inf" }
 }
 
-// Whether n is the nearest whole number to a size in grains, with ties to even.
-spec fn is_nearest_count(n: Int, size: Int) -> Bool {
-  miss = 2 * (size - n * unit(0)).abs()
-  miss < unit(0) or (miss == unit(0) and n % 2 == 0)
-}
-
 internal spec fn is_fixed_text(text: [u8], x: Float40, places: Int) -> Bool {
   opaque
 
@@ -111,7 +105,7 @@ internal spec fn is_fixed_text(text: [u8], x: Float40, places: Int) -> Bool {
   is_negative = x.is_sign_negative() and digits != 0
   text == minus_if(is_negative) + with_places(digits, places)
     and spells(text, is_negative, digits, -places)
-    and is_nearest_count(digits, value(x).abs() * pow10(places))
+    and is_nearest_whole(digits, value(x).abs() * pow10(places), unit(0))
 }
 
 // Whether a text is one that `from_decimal` has to read as x, or as the usual NaN if x is a NaN.

@@ -133,7 +133,7 @@ fn fixed_draft(x: Float40, places: Places) -> Draft {
 // The nearest whole number to a finite x's absolute value times 10^places, with ties to even.
 fn rounded_at(x: Float40, places: Places) -> Wide {
   require x.is_finite()
-  claim is_nearest_count(result.value(), value(x).abs() * pow10(places))
+  claim is_nearest_whole(result.value(), value(x).abs() * pow10(places), unit(0))
 
   if x.is_zero() { return Wide.new(0) }
   var wide = Wide.new(x.magnitude())

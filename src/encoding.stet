@@ -23,7 +23,9 @@ inline fn from_unsigned_bits(bits: Int) -> Float40 {
 
   if binade > top_binade { return Float40 { significand, binade: infinite_binade } }
   if fraction == 0 { return zero }
-  shift = fraction.leading_zeros() - 33
+
+  // A subnormal's top bit is moved up to where the hidden bit would be.
+  shift = fraction.leading_zeros() - hidden_bit.leading_zeros()
   Float40 { significand: i32(fraction << shift), binade: i32(-shift) }
 }
 

@@ -21,7 +21,7 @@ fn shortest(code: Int) -> Short {
 
   // Start at a decimal place that's worth no more than a quarter step. A boundary itself only reads
   // back as an even encoding.
-  tens = 2 - twos * 3 / 10
+  tens = fine_enough_places(twos)
   low = sticky_scaled(below, twos, tens)
   high = sticky_scaled(middle + 2, twos, tens)
   proof boundaries_stay_apart(low, high, below, middle + 2, twos, tens)
@@ -66,6 +66,17 @@ fn shortest(code: Int) -> Short {
   Short { digits, exponent: dropped - tens }
 }
 
+// A count of decimal places whose last is worth no more than 2^twos. A bit is log10(2) of a digit,
+// or a little over 3/10. That leaves the estimate up to 0.3 of a place short for the smallest
+// numbers, and the division drops up to 0.9 more, so it takes two spare places.
+inline fn fine_enough_places(twos: Int) -> Int {
+  require -286 <= twos <= 223
+
+  spare_places = 2
+  spare_places - twos * 3 / 10
+}
+
+// Whether twos is a quarter step's exponent, and tens is what `fine_enough_places` has to give.
 spec fn is_fine_enough(twos: Int, tens: Int) -> Bool {
   -286 <= twos <= 223 and tens == 2 - twos * 3 / 10
 }

@@ -4,7 +4,7 @@
 import forty { Float40 }
 import random
 import ./operands { Spread, count }
-import ./stopwatch { mixed, passes }
+import ./stopwatch { mixed, time_passes }
 
 // A chain of products starts again after this many, before it can overflow.
 const run_length = 10
@@ -97,12 +97,8 @@ fn time_runs(name: Str, step: fn(Float40, Int, Int) -> Float40) {
 }
 
 fn time_list(name: Str, fill: fn(edit [Float40])) {
-  var out = List.filled(count, forty.zero), times = List<Duration>()
-  for _ in 0..passes {
-    start = Clock.monotonic()
-    fill(edit out)
-    times.push(Clock.monotonic() - start)
-  }
+  var out = List.filled(count, forty.zero)
+  times = time_passes(_ => fill(edit out))
 
   var checksum: u64 = 0
   for x in out { checksum = mixed(checksum, x.bits()) }
@@ -111,12 +107,7 @@ fn time_list(name: Str, fill: fn(edit [Float40])) {
 
 // A total starts from the number of its pass, or the compiler would work it out only once.
 fn time_total(name: Str, total: fn(Int) -> u64) {
-  var checksum: u64 = 0, times = List<Duration>()
-  for pass in 0..passes {
-    start = Clock.monotonic()
-    checksum = mixed(checksum, total(pass))
-    times.push(Clock.monotonic() - start)
-  }
-
+  var checksum: u64 = 0
+  times = time_passes(pass => { checksum = mixed(checksum, total(pass)) })
   stopwatch.report(name, count, times, checksum)
 }

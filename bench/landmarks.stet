@@ -3,7 +3,7 @@
 import random
 import ../demo/survey
 import ../demo/theodolite { Fix, Sighting }
-import ./stopwatch { mixed, passes }
+import ./stopwatch { mixed, time_passes }
 
 const count = 100_000
 
@@ -15,16 +15,13 @@ pub fn run() {
     if seen.size == 3 { sightings.extend(seen) }
   }
 
-  var checksum: u64 = 0, times = List<Duration>()
-  for _ in 0..passes {
-    start = Clock.monotonic()
+  var checksum: u64 = 0
+  times = time_passes(_ => {
     for three in sightings.chunks(3) {
       fix = theodolite.locate(three) catch _ { panic("every landmark of this survey has a fix") }
       checksum = mixed(checksum, digest(fix))
     }
-
-    times.push(Clock.monotonic() - start)
-  }
+  })
 
   stopwatch.report("a landmark", count, times, checksum)
   Console.print("The survey took {times.sum(time => time.float_seconds()).to_fixed(2)} s.")

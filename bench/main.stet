@@ -2,8 +2,8 @@
 // conversion to and from decimal, and conversion to and from counts.
 
 import ./arithmetic
-import ./conversions
 import ./counts
+import ./decimal
 import ./landmarks
 import ./operands { Spread }
 
@@ -15,14 +15,14 @@ fn main() -> u8 {
     [] => {
       landmarks.run()
       arithmetic.run(:ordinary)
-      conversions.run(:ordinary)
+      decimal.run(:ordinary)
       counts.run(:ordinary)
     }
     ["survey"] => landmarks.run()
     ["arithmetic"] => arithmetic.run(:ordinary)
     ["arithmetic", name] if Spread.from_name(name) is some(spread) => arithmetic.run(spread)
-    ["decimal"] => conversions.run(:ordinary)
-    ["decimal", name] if Spread.from_name(name) is some(spread) => conversions.run(spread)
+    ["decimal"] => decimal.run(:ordinary)
+    ["decimal", name] if Spread.from_name(name) is some(spread) => decimal.run(spread)
     ["counts"] => counts.run(:ordinary)
     ["counts", name] if Spread.from_name(name) is some(spread) => counts.run(spread)
     else => {

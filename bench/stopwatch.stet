@@ -1,15 +1,25 @@
 // Times a piece of work many times over.
 
-pub const passes = 100
+const passes = 100
+
+// How long each pass takes. The work is told the number of its pass.
+pub inline fn time_passes(work: fn(Int)) -> List<Duration> {
+  var times = List<Duration>()
+  for pass in 0..passes {
+    start = Clock.monotonic()
+    work(pass)
+    times.push(Clock.monotonic() - start)
+  }
+
+  times
+}
 
 // Times a conversion of each item, and reports it.
 pub fn time_each(name: Str, item_count: Int, convert: fn(Int) -> u64) {
-  var checksum: u64 = 0, times = List<Duration>()
-  for _ in 0..passes {
-    start = Clock.monotonic()
+  var checksum: u64 = 0
+  times = time_passes(_ => {
     for i in 0..item_count { checksum = mixed(checksum, convert(i)) }
-    times.push(Clock.monotonic() - start)
-  }
+  })
 
   report(name, item_count, times, checksum)
 }

@@ -1,8 +1,7 @@
 // What the theodolite's tests share. Places are (east, north, height) in meters.
 
-import arrays
 import ../measure { widened }
-import ../theodolite { Elevation, Fix, Point, Sighting }
+import ../theodolite { Elevation, Fix, Point, Sighting, point_from_millimeters }
 import ../trig { Angle }
 
 pub const degree = 36_000
@@ -15,8 +14,9 @@ pub fn angle(degrees: Int, minutes: Int, tenths: Int) -> Int {
 
 // The station is given to the instrument in whole millimeters.
 pub fn sighting(station: (F64, F64, F64), bearing: Angle, elevation: Elevation = 0) -> Sighting {
-  [east, north, height] = arrays.map([station.0, station.1, station.2], millimeters)
-  Sighting { station: theodolite.point_from_millimeters(east, north, height), bearing, elevation }
+  (east, north, height) = station
+  point = point_from_millimeters(millimeters(east), millimeters(north), millimeters(height))
+  Sighting { station: point, bearing, elevation }
 }
 
 fn millimeters(meters: F64) -> Int {
